@@ -1,0 +1,14 @@
+# Notes
+
+## Open questions about the spec
+- **Are the numbers whole?** The spec doesn't say. A report's total is an Int, so that contradictions are exact. Fractions have to be given in their smallest unit, such as watt-hours or cents.
+- **How long is the sequence?** The spec gives no length, so there's none, and any Int can begin or end a range.
+- **Which ranges should be suggested?** The spec only says that they add information. The caller names a range of interest, and asks either for what would settle each of its entries, or for what would settle its total.
+
+## Rules that must always hold
+1. A total that I'm given is exact, and follows from the reports that come with it, whatever the entries' signs.
+2. I'm only told "unknown" when the reports really leave the total open.
+3. The reports that are held never contradict each other.
+4. A report is only refused if it contradicts the others. I'm then shown a chain of reports that gives another total, and nothing changes.
+5. A withdrawn report no longer counts for anything, and the others stay as they were.
+6. Every measurement that's suggested tells me something new, even after I've taken the others in the same list.
