@@ -1,0 +1,59 @@
+import totals { Conflict, Explanation, Range, Sequence }
+
+// Writes a chain as its sources, as in "+week -weekend".
+fn sources(explanation: Explanation) -> Text {
+  explanation.steps
+    .map(step => "{if step.sign is :plus { "+" } else { "-" }}{step.report.source}")
+    .join(" ")
+}
+
+test "overlapping reports give a total that none of them states" {
+  var days = Sequence()
+  _ = days.add(Range(5, 9), 45, "later")
+  _ = days.add(Range(0, 7), 70, "week")
+  expect days.explain(Range(0, 9)) is none
+
+  _ = days.add(Range(5, 7), 30, "weekend")
+  expect days.explain(Range(0, 9)) is some(answer)
+    and answer.total == 85
+    and sources(answer) == "+week -weekend +later"
+}
+
+test "a total of zero says nothing about the entries inside it" {
+  var days = Sequence()
+  _ = days.add(Range(0, 3), 0, "all")
+  expect days.explain(Range(0, 1)) is none
+
+  _ = days.add(Range(0, 1), 5, "first")
+  expect days.explain(Range(1, 3))?.total == -5
+}
+
+test "a contradiction is refused with the chain that shows it" {
+  var days = Sequence()
+  _ = days.add(Range(0, 3), 10, "a")
+  _ = days.add(Range(3, 5), 20, "b")
+  _ = days.add(Range(5, 6), 1, "unrelated")
+
+  expect days.add(Range(0, 5), 31, "c") fails Conflict { source: "c", refused_total: 31, implied }
+    and implied.total == 30
+    and sources(implied) == "+a +b"
+  expect days.reports().map(report => report.source) == ["a", "b", "unrelated"]
+}
+
+test "an empty range totals zero, whatever anyone reports" {
+  var days = Sequence()
+  expect days.explain(Range(4, 4)) == Explanation { range: Range(4, 4), total: 0, steps: [] }
+  expect days.add(Range(4, 4), 1, "wrong") fails Conflict { .. }
+  _ = days.add(Range(4, 4), 0, "right")
+}
+
+test "totals stay exact beyond an Int, at the furthest boundaries" {
+  (low, high) = (Int.min_value(), Int.max_value())
+  var days = Sequence()
+  _ = days.add(Range(low, 0), high, "a")
+  _ = days.add(Range(0, high), high, "b")
+  expect days.explain(Range(low, high))?.total == 2 * i128(high)
+
+  // This is what the sum would be if it wrapped around.
+  expect days.add(Range(low, high), -2, "c") fails Conflict { .. }
+}
