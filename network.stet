@@ -32,6 +32,21 @@ pub fn Network.insert(edit self, take report: Report) {
   @reports[report.id] = report
 }
 
+pub fn Network.remove(edit self, id: ReportId) -> Report? {
+  report = try @reports.swap_remove(id)
+  unlink(edit @links, report.range.start, id)
+  unlink(edit @links, report.range.end, id)
+  report
+}
+
+// A boundary that's left without links is dropped, so that memory follows the reports that are
+// held.
+fn unlink(edit links: Map<Int, Map<ReportId, Int>>, boundary: Int, id: ReportId) {
+  edit own_links = links.get(boundary) else return
+  own_links.swap_remove(id)
+  if own_links.is_empty() { links.swap_remove(boundary) }
+}
+
 pub fn Network.link_count(self, boundary: Int) -> Size {
   if @links.get(boundary) is some(links) { links.size } else { 0 }
 }

@@ -39,3 +39,10 @@ test "without a chain, the smaller island is returned" {
   expect island(network.route(9, 0)) == [8, 9]
   expect island(network.route(2, 20)) == [20]
 }
+
+test "a boundary is dropped with its last report" {
+  var network = network_of([(0, 1), (1, 2), (5, 5)])
+  _ = network.remove(ReportId { number: 1 })
+  _ = network.remove(ReportId { number: 3 })
+  expect network.links.keys().sorted() == [1, 2]
+}

@@ -39,6 +39,9 @@ pub fn Sequence.add(edit self, range: Range, total: Int, source: Str) -> ReportI
   id
 }
 
+// Removes a report and returns it, or returns none if it isn't held.
+pub fn Sequence.withdraw(edit self, id: ReportId) -> Report? { @network.remove(id) }
+
 // Returns a range's total with as few reports as imply it, or none if it's still unknown.
 pub fn Sequence.explain(self, range: Range) -> Explanation? {
   :chain(steps) = @network.route(range.start, range.end) else return none

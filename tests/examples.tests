@@ -57,3 +57,27 @@ test "totals stay exact beyond an Int, at the furthest boundaries" {
   // This is what the sum would be if it wrapped around.
   expect days.add(Range(low, high), -2, "c") fails Conflict { .. }
 }
+
+test "withdrawing a mistaken report makes room for the right one" {
+  var days = Sequence()
+  _ = days.add(Range(0, 3), 10, "a")
+  typo = days.add(Range(3, 5), 200, "typo")
+  expect days.add(Range(0, 5), 30, "bill") fails Conflict { .. }
+
+  expect days.withdraw(typo)?.source == "typo"
+  expect days.explain(Range(0, 5)) is none
+
+  _ = days.add(Range(0, 5), 30, "bill")
+  expect days.explain(Range(3, 5))?.total == 20
+}
+
+test "a report that only confirmed the others takes over when one is withdrawn" {
+  var days = Sequence()
+  first = days.add(Range(0, 3), 10, "a")
+  _ = days.add(Range(3, 5), 20, "b")
+  _ = days.add(Range(0, 5), 30, "both")
+  _ = days.withdraw(first)
+  expect days.explain(Range(0, 3)) is some(answer)
+    and answer.total == 10
+    and sources(answer) == "+both -b"
+}

@@ -1,5 +1,5 @@
 // Runs random histories through a Sequence and through the model in equations.tests.
-import totals { Explanation, Range, Report, Sequence }
+import totals { Explanation, Range, Report, ReportId, Sequence }
 import ./equations { Equation, entry_count, solve }
 
 type Boundary = Int where 0 <= it <= entry_count
@@ -8,9 +8,15 @@ type Action =
   | add(Boundary, Boundary, Int)
   // Reports the total that the model implies, if there is one, since a random one seldom agrees.
   | confirm(Boundary, Boundary)
+  // The number picks one of the reports that are held.
+  | withdraw(u8)
 
 // A sequence, and the reports that it ought to hold.
-type Trial { sequence: Sequence = Sequence(), held: List<Report> = [] }
+type Trial {
+  sequence: Sequence = Sequence(),
+  held: List<Report> = [],
+  withdrawn: List<ReportId> = [],
+}
 
 fn range_between(a: Int, b: Int) -> Range { Range { start: min(a, b), end: max(a, b) } }
 
@@ -38,6 +44,12 @@ fn Trial.act(edit self, action: Action) {
       range = range_between(a, b)
       if Int.of(@implied(range) else 1) is some(total) { @add(range, total) }
     }
+    :withdraw(pick) => if not @held.is_empty() {
+      report = @held.remove(Int(pick) % @held.size)
+      expect @sequence.withdraw(report.id) == report
+      expect @sequence.withdraw(report.id) is none
+      @withdrawn.push(report.id)
+    }
   }
 }
 
@@ -50,7 +62,7 @@ fn Trial.add(edit self, range: Range, total: Int) {
     return
   }
 
-  expect not contradicts and @held.all(report => report.id != id)
+  expect not contradicts and @held.all(report => report.id != id) and not @withdrawn.has(id)
   @held.push(Report { id, range, total, source })
 }
 
@@ -73,6 +85,7 @@ fn Trial.check_explanation(self, range: Range, explanation: Explanation) {
 fn Trial.check_answers(self) {
   expect @sequence.reports() == @held
   for report in @held { expect @sequence.report(report.id) == report }
+  for id in @withdrawn { expect @sequence.report(id) is none }
   for range in all_ranges() {
     match @sequence.explain(range) {
       some(explanation) => @check_explanation(range, explanation)
