@@ -5,6 +5,7 @@
 
 pub module
 
+import ./groups { Groups }
 import ./network { Network }
 import ./report as reports
 
@@ -22,15 +23,28 @@ pub data Explanation { range: Range, total: i128, steps: List<Step> }
 // Why a report was refused: the others already imply a different total for its range.
 pub data Conflict { source: Text, refused_total: Int, implied: Explanation }
 
-pub type Sequence { network: Network, last_id: Int }
+pub type Sequence { network: Network, groups: Groups, last_id: Int }
 
-pub fn Sequence.new() -> Sequence { Sequence { network: Network(), last_id: 0 } }
+pub fn Sequence.new() -> Sequence {
+  Sequence { network: Network(), groups: Groups(), last_id: 0 }
+}
 
 // Records a range's total, unless that contradicts the other reports. One that they already imply
 // is kept too, since it still counts if they're withdrawn.
 pub fn Sequence.add(edit self, range: Range, total: Int, source: Str) -> ReportId fails Conflict {
-  if @explain(range) is some(implied) and implied.total != total {
-    fail Conflict { source, refused_total: total, implied }
+  match @total(range) {
+    some(known) => if known != total {
+      fail Conflict { source, refused_total: total, implied: @explain_known(range) }
+    }
+    none => {
+      :island(island) =
+        @network.route(range.start, range.end) else panic("no chain joins two groups")
+      if island.has(range.start) {
+        @groups.join(island, range.start, range.end, total)
+      } else {
+        @groups.join(island, range.end, range.start, -i128(total))
+      }
+    }
   }
 
   @last_id += 1
@@ -40,11 +54,32 @@ pub fn Sequence.add(edit self, range: Range, total: Int, source: Str) -> ReportI
 }
 
 // Removes a report and returns it, or returns none if it isn't held.
-pub fn Sequence.withdraw(edit self, id: ReportId) -> Report? { @network.remove(id) }
+pub fn Sequence.withdraw(edit self, id: ReportId) -> Report? {
+  report = try @network.remove(id)
+  (start, end) = (report.range.start, report.range.end)
+  if @network.route(start, end) is :island(island) { @groups.split_off(island) }
+  if @network.link_count(start) == 0 { @groups.forget(start) }
+  if @network.link_count(end) == 0 { @groups.forget(end) }
+  report
+}
+
+// Returns a range's total, or none if it's still unknown. It takes constant time.
+pub fn Sequence.total(self, range: Range) -> i128? { @groups.total(range.start, range.end) }
+
+// Returns one entry, or none if it's still unknown.
+pub fn Sequence.value(self, index: Int) -> i128? {
+  // No range reaches the entry at the highest Int, so that one is never known.
+  @total(Range { start: index, end: try index.checked_add(1) })
+}
 
 // Returns a range's total with as few reports as imply it, or none if it's still unknown.
 pub fn Sequence.explain(self, range: Range) -> Explanation? {
-  :chain(steps) = @network.route(range.start, range.end) else return none
+  if @total(range) is none { none } else { @explain_known(range) }
+}
+
+fn Sequence.explain_known(self, range: Range) -> Explanation {
+  :chain(steps) =
+    @network.route(range.start, range.end) else panic("a chain joins any two boundaries of a group")
   Explanation { range, total: steps.sum(step => step.amount()), steps }
 }
 

@@ -81,3 +81,13 @@ test "a report that only confirmed the others takes over when one is withdrawn" 
     and answer.total == 10
     and sources(answer) == "+both -b"
 }
+
+test "meter readings give the days between them, at both ends of the Ints" {
+  (low, high) = (Int.min_value(), Int.max_value())
+  var days = Sequence()
+  _ = days.add(Range(low, high), 100, "last reading")
+  _ = days.add(Range(low, high - 1), 93, "the day before")
+  _ = days.add(Range(low, low + 1), -4, "first reading")
+  expect days.value(high - 1) == 7 and days.value(low) == -4
+  expect days.value(high) is none and days.value(0) is none
+}

@@ -86,7 +86,12 @@ fn Trial.check_answers(self) {
   expect @sequence.reports() == @held
   for report in @held { expect @sequence.report(report.id) == report }
   for id in @withdrawn { expect @sequence.report(id) is none }
+  for index in 0..entry_count {
+    expect @sequence.value(index) == @implied(Range { start: index, end: index + 1 })
+  }
+
   for range in all_ranges() {
+    expect @sequence.total(range) == @implied(range)
     match @sequence.explain(range) {
       some(explanation) => @check_explanation(range, explanation)
       none => expect @implied(range) is none
