@@ -25,6 +25,9 @@ pub fn Groups.total(self, from: Int, to: Int) -> i128? {
   if @group(from) == @group(to) { @level(to) - @level(from) } else { none }
 }
 
+// Returns the boundaries that are stored, in order.
+pub fn Groups.boundaries(self) -> List<Int> { @marks.keys().sorted() }
+
 // Moves an island into the group of a boundary outside it. The island's levels all shift by the
 // same amount, so that the total from the boundary inside it to the one outside is the given one.
 pub fn Groups.join(edit self, island: Reached, inside: Int, outside: Int, total: i128) {

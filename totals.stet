@@ -5,7 +5,7 @@
 
 pub module
 
-import ./groups { Groups }
+import ./groups { Group, Groups }
 import ./network { Network }
 import ./report as reports
 
@@ -22,6 +22,9 @@ pub data Explanation { range: Range, total: i128, steps: List<Step> }
 
 // Why a report was refused: the others already imply a different total for its range.
 pub data Conflict { source: Text, refused_total: Int, implied: Explanation }
+
+pub data KnownTotal { range: Range, total: i128 }
+pub data KnownValue { index: Int, value: i128 }
 
 pub type Sequence { network: Network, groups: Groups, last_id: Int }
 
@@ -81,6 +84,24 @@ fn Sequence.explain_known(self, range: Range) -> Explanation {
   :chain(steps) =
     @network.route(range.start, range.end) else panic("a chain joins any two boundaries of a group")
   Explanation { range, total: steps.sum(step => step.amount()), steps }
+}
+
+// Returns each known range that can't be cut into two known ones, in the order of their ends. Any
+// other known range is some of these laid end to end.
+pub fn Sequence.known_totals(self) -> List<KnownTotal> {
+  var known = List<KnownTotal>(), latest_in_group = Map<Group, Int>()
+  for end in @groups.boundaries() {
+    start = latest_in_group.put(@groups.group(end), end) else continue
+    range = Range { start, end }
+    known.push(KnownTotal { range, total: @total(range) else panic("its ends share a group") })
+  }
+
+  known
+}
+
+// Returns every entry that's known, in order.
+pub fn Sequence.known_values(self) -> List<KnownValue> {
+  @groups.boundaries().filter_map(index => KnownValue { index, value: try @value(index) })
 }
 
 // Returns the report with this id, if the sequence holds it.

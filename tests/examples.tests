@@ -91,3 +91,13 @@ test "meter readings give the days between them, at both ends of the Ints" {
   expect days.value(high - 1) == 7 and days.value(low) == -4
   expect days.value(high) is none and days.value(0) is none
 }
+
+test "what's known is listed in its smallest pieces" {
+  var days = Sequence()
+  _ = days.add(Range(0, 7), 70, "week")
+  _ = days.add(Range(0, 6), 58, "to Saturday")
+  _ = days.add(Range(2, 9), 5, "unrelated")
+  expect days.known_totals().map(known => "{known.range}={known.total}")
+    == ["0..6=58", "6..7=12", "2..9=5"]
+  expect days.known_values().map(known => "{known.index}={known.value}") == ["6=12"]
+}

@@ -1,5 +1,5 @@
 // Runs random histories through a Sequence and through the model in equations.tests.
-import totals { Explanation, Range, Report, ReportId, Sequence }
+import totals { Explanation, KnownTotal, KnownValue, Range, Report, ReportId, Sequence }
 import ./equations { Equation, entry_count, solve }
 
 type Boundary = Int where 0 <= it <= entry_count
@@ -130,4 +130,19 @@ test "no fewer reports would explain a total" (actions: [Action; 10], a: Boundar
   if trial.sequence.explain(range) is some(explanation) and a != b {
     expect not some_imply([], trial.held, explanation.steps.size - 1, range)
   }
+}
+
+test "the listings have all that's known, and nothing else" (actions: List<Action>) {
+  trial = trial_after(actions)
+  var totals = List<KnownTotal>(), values = List<KnownValue>()
+  for range in all_ranges().sorted_by(range => range.end) {
+    total = trial.implied(range) else continue
+    (start, end) = (range.start, range.end)
+    can_be_cut = any cut in start + 1..end { trial.implied(Range { start, end: cut }) is not none }
+    if start < end and not can_be_cut { totals.push(KnownTotal { range, total }) }
+    if end == start + 1 { values.push(KnownValue { index: start, value: total }) }
+  }
+
+  expect trial.sequence.known_totals() == totals
+  expect trial.sequence.known_values() == values
 }
