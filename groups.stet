@@ -28,6 +28,12 @@ pub fn Groups.total(self, from: Int, to: Int) -> i128? {
 // Returns the boundaries that are stored, in order.
 pub fn Groups.boundaries(self) -> List<Int> { @marks.keys().sorted() }
 
+// Returns all of a boundary's group, in no particular order.
+pub fn Groups.members(self, boundary: Int) -> List<Int> {
+  own = @marks.get(boundary) else return [boundary]
+  @marks.filter_map((other, mark) => if mark.number == own.number { other } else { none })
+}
+
 // Moves an island into the group of a boundary outside it. The island's levels all shift by the
 // same amount, so that the total from the boundary inside it to the one outside is the given one.
 pub fn Groups.join(edit self, island: Reached, inside: Int, outside: Int, total: i128) {

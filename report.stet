@@ -11,6 +11,9 @@ pub fn Range.new(start: Int, end: Int) -> Range fails BackwardRange {
   Range { start, end }
 }
 
+// The number of entries, which may be too large for an Int.
+pub fn Range.size(self) -> i128 { i128(@end) - @start }
+
 pub Range is Shown {
   fn text(self) -> Text { "{@start}..{@end}" }
 }

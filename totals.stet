@@ -104,6 +104,40 @@ pub fn Sequence.known_values(self) -> List<KnownValue> {
   @groups.boundaries().filter_map(index => KnownValue { index, value: try @value(index) })
 }
 
+// Suggests as few measurements as would settle every entry in a range, or the first of those if
+// there are more than the limit. Each is of one entry, and adds information even after all the
+// others.
+pub fn Sequence.suggest_for_values(self, range: Range, limit: Size) -> List<Range> {
+  var suggestions = List<Range>(), seen = Set.of([@groups.group(range.start)])
+  for index in range.start..range.end {
+    if suggestions.size == limit { break }
+
+    // The suggestions so far would join all the groups that have been seen, and no other.
+    if seen.add(@groups.group(index + 1)) {
+      suggestions.push(Range { start: index, end: index + 1 })
+    }
+  }
+
+  suggestions
+}
+
+// Suggests the shortest single measurement that would settle a range's total, which may lie outside
+// that range. It takes the earliest of equals, and returns none if the total is already known.
+pub fn Sequence.suggest_for_total(self, range: Range) -> Range? {
+  if @total(range) is not none { return none }
+
+  // It has to join the groups of the range's two ends, so its own ends are neighbors in this list.
+  ends = (@groups.members(range.start) + @groups.members(range.end)).sorted()
+  var best = range
+  for at in 1..ends.size {
+    candidate = Range { start: ends[at - 1], end: ends[at] }
+    is_better = (candidate.size(), candidate.start) < (best.size(), best.start)
+    if is_better and @total(candidate) is none { best = candidate }
+  }
+
+  best
+}
+
 // Returns the report with this id, if the sequence holds it.
 pub fn Sequence.report(self, id: ReportId) -> Report? { @network.reports.get(id) }
 

@@ -101,3 +101,26 @@ test "what's known is listed in its smallest pieces" {
     == ["0..6=58", "6..7=12", "2..9=5"]
   expect days.known_values().map(known => "{known.index}={known.value}") == ["6=12"]
 }
+
+test "a week's total saves measuring its last day" {
+  var days = Sequence()
+  _ = days.add(Range(0, 4), 40, "week")
+  _ = days.add(Range(1, 2), 9, "second day")
+  expect days.suggest_for_values(Range(0, 4), limit: 10) == [Range(0, 1), Range(2, 3)]
+}
+
+test "only the gap between two reports has to be measured" {
+  var days = Sequence()
+  _ = days.add(Range(0, 30), 300, "June")
+  _ = days.add(Range(32, 61), 290, "most of July")
+  expect days.suggest_for_total(Range(0, 61)) == Range(30, 32)
+  expect days.suggest_for_total(Range(0, 30)) is none
+}
+
+test "suggestions for the widest range come at once" {
+  (low, high) = (Int.min_value(), Int.max_value())
+  days = Sequence()
+  expect days.suggest_for_values(Range(low, high), limit: 1) == [Range(low, low + 1)]
+  expect days.suggest_for_values(Range(high - 1, high), limit: 5) == [Range(high - 1, high)]
+  expect days.suggest_for_total(Range(low, high)) == Range(low, high)
+}

@@ -146,3 +146,43 @@ test "the listings have all that's known, and nothing else" (actions: List<Actio
   expect trial.sequence.known_totals() == totals
   expect trial.sequence.known_values() == values
 }
+
+// Whether the reports would determine a range's total, once some other ranges had been measured.
+fn Trial.would_know(self, measured: [Range], range: Range) -> Bool {
+  extra = measured.map(other => Equation { start: other.start, end: other.end, total: 0 })
+  solve(equations_of(@held) + extra, range.start, range.end) is not none
+}
+
+test "suggestions settle every value, and none is spare" (
+  actions: List<Action>,
+  a: Boundary,
+  b: Boundary,
+) {
+  trial = trial_after(actions)
+  range = range_between(a, b)
+  suggestions = trial.sequence.suggest_for_values(range, 100)
+  for index in range.start..range.end {
+    expect trial.would_know(suggestions, Range { start: index, end: index + 1 })
+  }
+
+  for at, suggestion in suggestions {
+    expect range.start <= suggestion.start and suggestion.end <= range.end
+    expect not trial.would_know(suggestions[..at] + suggestions[at + 1..], suggestion)
+    expect trial.sequence.suggest_for_values(range, at) == suggestions[..at]
+  }
+}
+
+test "the suggestion for a total is the shortest that settles it" (actions: [Action; 6]) {
+  trial = trial_after(actions)
+  for range in all_ranges() {
+    expected = if trial.implied(range) is none {
+      all_ranges()
+        .filter(other => trial.would_know([other], range))
+        .min_by(other => (other.end - other.start, other.start))
+    } else {
+      none
+    }
+
+    expect trial.sequence.suggest_for_total(range) == expected
+  }
+}
