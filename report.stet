@@ -27,6 +27,10 @@ pub data ReportId { number: Int }
 
 pub data Report { id: ReportId, range: Range, total: Int, source: Text }
 
+pub Report is Shown {
+  fn text(self) -> Text { "{@range} = {@total} ({@source})" }
+}
+
 pub type Sign = plus | minus
 
 // A report's part in a chain. Adding it leads from its start to its end, and subtracting it leads

@@ -20,8 +20,26 @@ pub type Step = reports.Step
 // to its end, and its amounts add up to the total, which may be too large for an Int.
 pub data Explanation { range: Range, total: i128, steps: List<Step> }
 
+// Shows the total, and then each report of the chain on a line of its own.
+pub Explanation is Shown {
+  fn text(self) -> Text {
+    var text = "{@range} = {@total}"
+    for step in @steps {
+      text.add("\n  {if step.sign is :plus { "+" } else { "-" }} {step.report}")
+    }
+
+    text
+  }
+}
+
 // Why a report was refused: the others already imply a different total for its range.
 pub data Conflict { source: Text, refused_total: Int, implied: Explanation }
+
+pub Conflict is Shown {
+  fn text(self) -> Text {
+    "{@source} reports {@implied.range} = {@refused_total}, but it's already known that {@implied}"
+  }
+}
 
 pub data KnownTotal { range: Range, total: i128 }
 pub data KnownValue { index: Int, value: i128 }
