@@ -49,3 +49,11 @@ pub fn Step.to(self) -> Int {
 pub fn Step.amount(self) -> i128 {
   if @sign is :plus { i128(@report.total) } else { -i128(@report.total) }
 }
+
+// Whether the steps lead from one boundary to another, each starting where the last one ended.
+pub spec fn is_chain(steps: [Step], from: Int, to: Int) -> Bool {
+  if steps.size == 0 { return from == to }
+  steps[0].from() == from
+    and steps[steps.size - 1].to() == to
+    and every i in 1..steps.size { steps[i - 1].to() == steps[i].from() }
+}

@@ -45,6 +45,7 @@ pub data KnownTotal { range: Range, total: i128 }
 pub data KnownValue { index: Int, value: i128 }
 
 pub type Sequence { network: Network, groups: Groups, last_id: Int }
+  claim every id, _ in @network.reports { id.number <= @last_id }
 
 pub fn Sequence.new() -> Sequence {
   Sequence { network: Network(), groups: Groups(), last_id: 0 }
