@@ -11,14 +11,19 @@ pub type Group = alone(Int) | numbered(Int)
 pub data Mark { number: Int, level: i128 }
 
 pub type Groups { pub readonly marks: Map<Int, Mark>, last_number: Int }
+  claim every _, mark in @marks { mark.number <= @last_number }
 
-pub fn Groups.new() -> Groups { Groups { marks: Map(), last_number: 0 } }
+pub fn Groups.new() -> Groups {
+  claim result.marks.is_empty()
+
+  Groups { marks: Map(), last_number: 0 }
+}
 
 pub fn Groups.group(self, boundary: Int) -> Group {
   if @marks.get(boundary) is some(mark) { :numbered(mark.number) } else { :alone(boundary) }
 }
 
-fn Groups.level(self, boundary: Int) -> i128 { @marks.get(boundary)?.level else 0 }
+pub fn Groups.level(self, boundary: Int) -> i128 { @marks.get(boundary)?.level else 0 }
 
 // Returns the total from one boundary to another, if they're in the same group.
 pub fn Groups.total(self, from: Int, to: Int) -> i128? {
@@ -37,11 +42,28 @@ pub fn Groups.members(self, boundary: Int) -> List<Int> {
 // Moves an island into the group of a boundary outside it. The island's levels all shift by the
 // same amount, so that the total from the boundary inside it to the one outside is the given one.
 pub fn Groups.join(edit self, island: Reached, inside: Int, outside: Int, total: i128) {
+  proved require not island.has(outside)
+  spec before = old self
+  claim every boundary: Int {
+    @level(boundary)
+      == before.level(boundary)
+        + if island.has(boundary) {
+          before.level(outside) - total - before.level(inside)
+        } else {
+          0
+        }
+  }
+
+  claim every boundary, _ in island { @group(boundary) == @group(outside) }
+  claim every a: Int {
+    every b: Int {
+      island.has(a) or island.has(b) or @are_together(a, b) == before.are_together(a, b)
+    }
+  }
+
   shift = @level(outside) - total - @level(inside)
   number = @number_for(outside)
-  for boundary, _ in island {
-    @marks[boundary] = Mark { number, level: @level(boundary) + shift }
-  }
+  move(edit @marks, island, number, shift)
 }
 
 // Returns the number of a boundary's group, which gets one if the boundary was alone.
@@ -54,11 +76,51 @@ fn Groups.number_for(edit self, boundary: Int) -> Int {
 
 // Makes an island a group of its own.
 pub fn Groups.split_off(edit self, island: Reached) {
+  spec before = old self
+  claim every boundary: Int { @level(boundary) == before.level(boundary) }
+  claim every a: Int {
+    every b: Int {
+      @are_together(a, b)
+        == if island.has(a) {
+          island.has(b)
+        } else {
+          not island.has(b) and before.are_together(a, b)
+        }
+    }
+  }
+
   @last_number += 1
+  move(edit @marks, island, @last_number, 0)
+}
+
+fn move(edit marks: Map<Int, Mark>, island: Reached, number: Int, shift: i128) {
+  claim every boundary: Int {
+    if island.has(boundary) {
+      marks.get(boundary) is some(mark)
+        and mark.number == number
+        and mark.level == ((old marks).get(boundary)?.level else 0) + shift
+    } else {
+      marks.get(boundary) == (old marks).get(boundary)
+    }
+  }
+
   for boundary, _ in island {
-    @marks[boundary] = Mark { number: @last_number, level: @level(boundary) }
+    marks[boundary] = Mark { number, level: (marks.get(boundary)?.level else 0) + shift }
   }
 }
 
 // Drops a boundary that no report mentions any more.
-pub fn Groups.forget(edit self, boundary: Int) { @marks.swap_remove(boundary) }
+pub fn Groups.forget(edit self, boundary: Int) {
+  spec before = old self
+  claim every other: Int { other == boundary or @level(other) == before.level(other) }
+  claim every a: Int {
+    every b: Int {
+      @are_together(a, b)
+        == (a == b or (a != boundary and b != boundary and before.are_together(a, b)))
+    }
+  }
+
+  @marks.swap_remove(boundary)
+}
+
+pub spec fn Groups.are_together(self, a: Int, b: Int) -> Bool { @group(a) == @group(b) }

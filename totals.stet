@@ -5,9 +5,11 @@
 
 pub module
 
+part proofs/totals
+
 import ./groups { Group, Groups }
-import ./network { Network }
-import ./report as reports
+import ./network { Network, Reached, keys_of }
+import ./report as reports { is_chain }
 
 pub type Range = reports.Range
 pub type BackwardRange = reports.BackwardRange
@@ -46,6 +48,8 @@ pub data KnownValue { index: Int, value: i128 }
 
 pub type Sequence { network: Network, groups: Groups, last_id: Int }
   claim every id, _ in @network.reports { id.number <= @last_id }
+  claim levels_fit(@network, @groups)
+  claim groups_are_joined(@network, @groups)
 
 pub fn Sequence.new() -> Sequence {
   Sequence { network: Network(), groups: Groups(), last_id: 0 }
@@ -54,6 +58,17 @@ pub fn Sequence.new() -> Sequence {
 // Records a range's total, unless that contradicts the other reports. One that they already imply
 // is kept too, since it still counts if they're withdrawn.
 pub fn Sequence.add(edit self, range: Range, total: Int, source: Str) -> ReportId fails Conflict {
+  spec before = old self
+  claim fails == (before.total(range) is some(known) and known != total)
+  claim if fails { identical(self, before) }
+  claim if succeeds {
+    before.report(result) is none and @report(result) == Report { id: result, range, total, source }
+  }
+
+  claim if succeeds {
+    every other: ReportId { other == result or @report(other) == before.report(other) }
+  }
+
   match @total(range) {
     some(known) => if known != total {
       fail Conflict { source, refused_total: total, implied: @explain_known(range) }
@@ -77,12 +92,33 @@ pub fn Sequence.add(edit self, range: Range, total: Int, source: Str) -> ReportI
 
 // Removes a report and returns it, or returns none if it isn't held.
 pub fn Sequence.withdraw(edit self, id: ReportId) -> Report? {
+  spec before = old self
+  claim result == before.report(id) and @report(id) is none
+  claim every other: ReportId { other == id or @report(other) == before.report(other) }
+
   report = try @network.remove(id)
   (start, end) = (report.range.start, report.range.end)
-  if @network.route(start, end) is :island(island) { @groups.split_off(island) }
-  if @network.link_count(start) == 0 { @groups.forget(start) }
-  if @network.link_count(end) == 0 { @groups.forget(end) }
+  route = @network.route(start, end)
+  if route is :island(island) {
+    @groups.split_off(island)
+    proof split_groups_hold(before.network, @network, report, before.groups, @groups, island)
+  }
+
+  proof if route is :chain(steps) {
+    another_chain_holds(before.network, @network, report, @groups, steps)
+  }
+
+  prove levels_fit(@network, @groups) and groups_are_joined(@network, @groups)
+  forget_if_unused(edit @groups, @network, start)
+  forget_if_unused(edit @groups, @network, end)
   report
+}
+
+fn forget_if_unused(edit groups: Groups, network: Network, boundary: Int) {
+  proved require levels_fit(network, groups) and groups_are_joined(network, groups)
+  claim levels_fit(network, groups) and groups_are_joined(network, groups)
+
+  if network.link_count(boundary) == 0 { groups.forget(boundary) }
 }
 
 // Returns a range's total, or none if it's still unknown. It takes constant time.

@@ -1,0 +1,116 @@
+// Why a Sequence's groups always match its reports.
+part of totals
+
+// Each report's ends are in one group, and their levels differ by its total.
+spec fn levels_fit(network: Network, groups: Groups) -> Bool {
+  every _, report in network.reports {
+    groups.are_together(report.range.start, report.range.end)
+      and groups.level(report.range.end) - groups.level(report.range.start) == report.total
+  }
+}
+
+// Reports hold each group together, so that no closed set has only a part of one.
+spec fn groups_are_joined(network: Network, groups: Groups) -> Bool {
+  every part: SpecSet<Int> {
+    if network.is_closed(part) { respects(groups, part) }
+  }
+}
+
+spec fn respects(groups: Groups, part: SpecSet<Int>) -> Bool {
+  every a: Int {
+    every b: Int {
+      if groups.are_together(a, b) { part.has(a) == part.has(b) }
+    }
+  }
+}
+
+// Whether one network has the reports of another, and one more.
+spec fn has_one_more(larger: Network, smaller: Network, report: Report) -> Bool {
+  not smaller.reports.has(report.id) and every id: ReportId {
+    larger.reports.get(id) == if id == report.id { some(report) } else { smaller.reports.get(id) }
+  }
+}
+
+proof fn chain_stays_inside(
+  network: Network,
+  part: SpecSet<Int>,
+  steps: [Step],
+  from: Int,
+  to: Int,
+) {
+  require network.is_closed(part), network.holds_all(steps), is_chain(steps, from, to)
+  claim part.has(from) == part.has(to)
+
+  if steps.last() is some(last) {
+    chain_stays_inside(network, part, steps[..steps.size - 1], from, last.from())
+  }
+}
+
+// A group stays together without a report, if another chain joins that report's ends.
+proof fn another_chain_holds(
+  before: Network,
+  after: Network,
+  report: Report,
+  groups: Groups,
+  steps: [Step],
+) {
+  require has_one_more(before, after, report), groups_are_joined(before, groups)
+  require after.holds_all(steps), is_chain(steps, report.range.start, report.range.end)
+  claim groups_are_joined(after, groups)
+
+  prove every part: SpecSet<Int> {
+    if after.is_closed(part) { respects(groups, part) }
+  } by {
+    chain_stays_inside(after, part, steps, report.range.start, report.range.end)
+    prove before.is_closed(part)
+  }
+}
+
+// If there's no other chain, the island and the rest of its group each stay together.
+proof fn split_groups_hold(
+  before: Network,
+  after: Network,
+  report: Report,
+  whole: Groups,
+  split: Groups,
+  island: Reached,
+) {
+  spec (start, end) = (report.range.start, report.range.end)
+
+  require has_one_more(before, after, report), groups_are_joined(before, whole)
+  require island.has(start) != island.has(end), after.is_closed(keys_of(island))
+  require after.is_joined(island, if island.has(start) { start } else { end })
+  require every a: Int {
+    every b: Int {
+      split.are_together(a, b)
+        == if island.has(a) {
+          island.has(b)
+        } else {
+          not island.has(b) and whole.are_together(a, b)
+        }
+    }
+  }
+
+  claim groups_are_joined(after, split)
+
+  prove every part: SpecSet<Int> {
+    if after.is_closed(part) { respects(split, part) }
+  } by {
+    // Moving the island to the side that has the report's other end closes the set under that
+    // report too.
+    spec outside = if island.has(start) { end } else { start }
+    spec mended = if part.has(outside) {
+      part.union(keys_of(island))
+    } else {
+      part.difference(keys_of(island))
+    }
+
+    prove every boundary: Int {
+      mended.has(boundary)
+        == if island.has(boundary) { part.has(outside) } else { part.has(boundary) }
+    }
+
+    prove before.is_closed(mended)
+    prove respects(whole, mended)
+  }
+}
