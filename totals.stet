@@ -7,6 +7,7 @@ pub module
 
 part proofs/totals
 
+import ./entries as meaning { chain_gives_total }
 import ./groups { Group, Groups }
 import ./network { Network, Reached, keys_of }
 import ./report as reports { is_chain }
@@ -61,6 +62,13 @@ pub fn Sequence.add(edit self, range: Range, total: Int, source: Str) -> ReportI
   spec before = old self
   claim fails == (before.total(range) is some(known) and known != total)
   claim if fails { identical(self, before) }
+  claim if fails Conflict(conflict) {
+    @is_explained_by(range, conflict.implied)
+      and conflict.implied.total != total
+      and conflict.refused_total == total
+      and conflict.source == source
+  }
+
   claim if succeeds {
     before.report(result) is none and @report(result) == Report { id: result, range, total, source }
   }
@@ -122,22 +130,70 @@ fn forget_if_unused(edit groups: Groups, network: Network, boundary: Int) {
 }
 
 // Returns a range's total, or none if it's still unknown. It takes constant time.
-pub fn Sequence.total(self, range: Range) -> i128? { @groups.total(range.start, range.end) }
+pub fn Sequence.total(self, range: Range) -> i128? {
+  claim if result is some(total) {
+    // However the entries could be, this is their total.
+    every entries: Entries {
+      if @allows(entries) { entries.total(range) == total }
+    }
+  } else {
+    // It could be anything.
+    every total: Int {
+      any entries: Entries { @allows(entries) and entries.total(range) == total }
+    }
+  }
+
+  prove every entries: Entries {
+    if @allows(entries) and @groups.are_together(range.start, range.end) {
+      entries.total(range) == @groups.level(range.end) - @groups.level(range.start)
+    }
+  } by {
+    levels_are_forced(self, entries, range)
+  }
+
+  prove every total: Int {
+    if not @groups.are_together(range.start, range.end) {
+      any entries: Entries { @allows(entries) and entries.total(range) == total }
+    }
+  } by {
+    any_total_fits(self, range, total)
+  }
+
+  @groups.total(range.start, range.end)
+}
 
 // Returns one entry, or none if it's still unknown.
 pub fn Sequence.value(self, index: Int) -> i128? {
+  claim result
+    == if index < Int.max_value() { @total(Range { start: index, end: index + 1 }) } else { none }
+
   // No range reaches the entry at the highest Int, so that one is never known.
   @total(Range { start: index, end: try index.checked_add(1) })
 }
 
 // Returns a range's total with as few reports as imply it, or none if it's still unknown.
 pub fn Sequence.explain(self, range: Range) -> Explanation? {
+  claim result?.total == @total(range)
+  claim if result is some(explanation) { @is_explained_by(range, explanation) }
+
   if @total(range) is none { none } else { @explain_known(range) }
 }
 
 fn Sequence.explain_known(self, range: Range) -> Explanation {
+  claim @is_explained_by(range, result)
+  claim result.total == @groups.level(range.end) - @groups.level(range.start)
+
   :chain(steps) =
     @network.route(range.start, range.end) else panic("a chain joins any two boundaries of a group")
+  prove every entries: Entries {
+    if every step in steps { entries.agree_with(step.report) } {
+      entries.total(range) == steps.sum(step => step.amount())
+    }
+  } by {
+    chain_gives_total(entries, steps, range.start, range.end)
+  }
+
+  proof chain_gives_levels(self, steps, range.start, range.end)
   Explanation { range, total: steps.sum(step => step.amount()), steps }
 }
 
@@ -199,4 +255,33 @@ pub fn Sequence.report(self, id: ReportId) -> Report? { @network.reports.get(id)
 // Returns the reports that are held, in the order that they were added.
 pub fn Sequence.reports(self) -> List<Report> {
   @network.reports.values().sorted_by(report => report.id.number)
+}
+
+// The claims above are written in terms of these definitions.
+
+pub type Entries = meaning.Entries
+
+// Whether some entries agree with every report that's held.
+pub spec fn Sequence.allows(self, entries: Entries) -> Bool {
+  every _, report in @network.reports { entries.agree_with(report) }
+}
+
+// Whether an explanation is a chain of held reports, which imply its total without any others.
+pub spec fn Sequence.is_explained_by(self, range: Range, explanation: Explanation) -> Bool {
+  spec steps = explanation.steps
+  explanation.range == range
+    and is_chain(steps, range.start, range.end)
+    and @network.holds_all(steps)
+    and every entries: Entries {
+      if every step in steps { entries.agree_with(step.report) } {
+        entries.total(range) == explanation.total
+      }
+    }
+}
+
+// The reports that are held never contradict each other.
+pub proof fn Sequence.is_consistent(self) {
+  claim any entries: Entries { @allows(entries) }
+
+  prove @allows(example(self, 0, 0))
 }

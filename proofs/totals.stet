@@ -114,3 +114,82 @@ proof fn split_groups_hold(
     prove respects(whole, mended)
   }
 }
+
+proof fn chain_gives_levels(sequence: Sequence, steps: [Step], from: Int, to: Int) {
+  require is_chain(steps, from, to), sequence.network.holds_all(steps)
+  claim steps.sum(step => step.amount()) == sequence.groups.level(to) - sequence.groups.level(from)
+
+  if steps.last() is some(last) {
+    chain_gives_levels(sequence, steps[..steps.size - 1], from, last.from())
+  }
+}
+
+// How far a boundary's running total is from its level.
+spec fn offset(groups: Groups, entries: Entries, boundary: Int) -> Int {
+  entries.running_total(boundary) - groups.level(boundary)
+}
+
+// The boundaries that have the same offset form a closed set, so that has all of a group or none.
+proof fn levels_are_forced(sequence: Sequence, entries: Entries, range: Range) {
+  spec groups = sequence.groups
+
+  require sequence.allows(entries), groups.are_together(range.start, range.end)
+
+  claim entries.total(range) == groups.level(range.end) - groups.level(range.start)
+
+  spec alike = keys_of(groups.marks)
+    .filter(boundary => offset(groups, entries, boundary) == offset(groups, entries, range.start))
+  prove sequence.network.is_closed(alike)
+  prove respects(groups, alike)
+}
+
+// A boundary's level, once the group of another one has been lifted.
+spec fn lifted(groups: Groups, member: Int, lift: Int, boundary: Int) -> Int {
+  require Int.min_value() <= member <= Int.max_value(),
+    Int.min_value() <= boundary <= Int.max_value()
+
+  groups.level(boundary) + if groups.are_together(boundary, member) { lift } else { 0 }
+}
+
+// The entries before a boundary, if the running totals are the lifted levels.
+spec fn values_before(groups: Groups, member: Int, lift: Int, end: Int) -> [Int] {
+  require Int.min_value() <= member <= Int.max_value(), Int.min_value() <= end <= Int.max_value()
+  decreases end - Int.min_value()
+  claim result.size == end - Int.min_value()
+  claim every boundary in Int.min_value()..=end {
+    result[..boundary - Int.min_value()].sum()
+      == lifted(groups, member, lift, boundary) - lifted(groups, member, lift, Int.min_value())
+  }
+
+  if end == Int.min_value() { return [] }
+  values_before(groups, member, lift, end - 1)
+    + [lifted(groups, member, lift, end) - lifted(groups, member, lift, end - 1)]
+}
+
+// Returns entries that agree with every report, however far one group is lifted.
+spec fn example(sequence: Sequence, member: Int, lift: Int) -> Entries {
+  spec groups = sequence.groups
+
+  require Int.min_value() <= member <= Int.max_value()
+
+  claim every boundary: Int {
+    result.running_total(boundary)
+      == lifted(groups, member, lift, boundary) - lifted(groups, member, lift, Int.min_value())
+  }
+
+  claim sequence.allows(result)
+
+  Entries { values: values_before(sequence.groups, member, lift, Int.max_value()) }
+}
+
+proof fn any_total_fits(sequence: Sequence, range: Range, total: Int) {
+  require not sequence.groups.are_together(range.start, range.end)
+  claim any entries: Entries { sequence.allows(entries) and entries.total(range) == total }
+
+  spec entries = example(
+    sequence,
+    range.end,
+    total - sequence.groups.level(range.end) + sequence.groups.level(range.start),
+  )
+  prove sequence.allows(entries) and entries.total(range) == total
+}
