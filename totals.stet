@@ -200,18 +200,22 @@ fn Sequence.explain_known(self, range: Range) -> Explanation {
 // Returns each known range that can't be cut into two known ones, in the order of their ends. Any
 // other known range is some of these laid end to end.
 pub fn Sequence.known_totals(self) -> List<KnownTotal> {
-  var known = List<KnownTotal>(), latest_in_group = Map<Group, Int>()
+  claim every known in result { @total(known.range) == known.total }
+
+  var totals = List<KnownTotal>(), latest_in_group = Map<Group, Int>()
   for end in @groups.boundaries() {
     start = latest_in_group.put(@groups.group(end), end) else continue
     range = Range { start, end }
-    known.push(KnownTotal { range, total: @total(range) else panic("its ends share a group") })
+    totals.push(KnownTotal { range, total: @total(range) else panic("its ends share a group") })
   }
 
-  known
+  totals
 }
 
 // Returns every entry that's known, in order.
 pub fn Sequence.known_values(self) -> List<KnownValue> {
+  claim every known in result { @value(known.index) == known.value }
+
   @groups.boundaries().filter_map(index => KnownValue { index, value: try @value(index) })
 }
 
@@ -219,8 +223,30 @@ pub fn Sequence.known_values(self) -> List<KnownValue> {
 // there are more than the limit. Each is of one entry, and adds information even after all the
 // others.
 pub fn Sequence.suggest_for_values(self, range: Range, limit: Size) -> List<Range> {
+  claim result.size <= limit
+  claim every suggestion in result {
+    range.start <= suggestion.start and suggestion.end <= range.end and @total(suggestion) is none
+  }
+
+  // It only has nothing to suggest if every entry is known.
+  claim if result.is_empty() and limit > 0 {
+    every index in range.start..range.end { @value(index) is not none }
+  }
+
   var suggestions = List<Range>(), seen = Set.of([@groups.group(range.start)])
   for index in range.start..range.end {
+    invariant suggestions.size <= limit and seen.has(@groups.group(index))
+    invariant every suggestion in suggestions {
+      range.start <= suggestion.start
+        and suggestion.end <= range.end
+        and not @groups.are_together(suggestion.start, suggestion.end)
+    }
+
+    invariant if suggestions.is_empty() {
+      (every group in seen { group == @groups.group(range.start) })
+        and every boundary in range.start..=index { @groups.are_together(range.start, boundary) }
+    }
+
     if suggestions.size == limit { break }
 
     // The suggestions so far would join all the groups that have been seen, and no other.
@@ -235,6 +261,9 @@ pub fn Sequence.suggest_for_values(self, range: Range, limit: Size) -> List<Rang
 // Suggests the shortest single measurement that would settle a range's total, which may lie outside
 // that range. It takes the earliest of equals, and returns none if the total is already known.
 pub fn Sequence.suggest_for_total(self, range: Range) -> Range? {
+  claim (result is none) == (@total(range) is not none)
+  claim if result is some(suggestion) { @total(suggestion) is none }
+
   if @total(range) is not none { return none }
 
   // It has to join the groups of the range's two ends, so its own ends are neighbors in this list.
