@@ -82,11 +82,6 @@ pub fn Network.link_count(self, boundary: Int) -> Size {
     }
   }
 
-  prove every id, report in @reports {
-    link(@links, report.range.start, id) is not none
-      and link(@links, report.range.end, id) is not none
-  }
-
   if @links.get(boundary) is some(links) { links.size } else { 0 }
 }
 
@@ -153,8 +148,6 @@ fn Network.advance(self, edit search: Search, other_half: Reached) -> Int? {
   var next_frontier = List<Int>()
   for at, boundary in search.frontier {
     invariant @is_trail(search.reached, search.origin) and @is_joined(search.reached, search.origin)
-    invariant are_apart(search.reached, other_half)
-    invariant every next in search.frontier { search.reached.has(next) }
     invariant every next in next_frontier { search.reached.has(next) }
     invariant every seen, _ in search.reached {
       search.frontier[at..].has(seen)

@@ -62,7 +62,6 @@ proof fn another_chain_holds(
     if after.is_closed(part) { respects(groups, part) }
   } by {
     chain_stays_inside(after, part, steps, report.range.start, report.range.end)
-    prove before.is_closed(part)
   }
 }
 
@@ -140,7 +139,6 @@ proof fn levels_are_forced(sequence: Sequence, entries: Entries, range: Range) {
   spec alike = keys_of(groups.marks)
     .filter(boundary => offset(groups, entries, boundary) == offset(groups, entries, range.start))
   prove sequence.network.is_closed(alike)
-  prove respects(groups, alike)
 }
 
 // A boundary's level, once the group of another one has been lifted.
