@@ -20,11 +20,22 @@ pub spec fn Entries.agree_with(self, report: Report) -> Bool {
 
 // A chain's amounts add up to the total between its ends, for any entries that agree with its
 // reports.
-pub proof fn chain_gives_total(entries: Entries, steps: [Step], from: Int, to: Int) {
+proof fn chain_gives_total(entries: Entries, steps: [Step], from: Int, to: Int) {
   require is_chain(steps, from, to), every step in steps { entries.agree_with(step.report) }
   claim steps.sum(step => step.amount()) == entries.running_total(to) - entries.running_total(from)
 
   if steps.last() is some(last) {
     chain_gives_total(entries, steps[..steps.size - 1], from, last.from())
+  }
+}
+
+pub proof fn chain_implies_total(steps: [Step], range: Range) {
+  require is_chain(steps, range.start, range.end)
+  claim every entries: Entries {
+    if every step in steps { entries.agree_with(step.report) } {
+      entries.total(range) == steps.sum(step => step.amount())
+    }
+  } by {
+    chain_gives_total(entries, steps, range.start, range.end)
   }
 }

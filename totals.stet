@@ -7,7 +7,7 @@ pub module
 
 part proofs/totals
 
-import ./entries as meaning { chain_gives_total }
+import ./entries as meaning { chain_implies_total }
 import ./groups { Group, Groups }
 import ./network { Network, Reached, keys_of }
 import ./report as reports { is_chain }
@@ -53,6 +53,8 @@ pub type Sequence { network: Network, groups: Groups, last_id: Int }
   claim groups_are_joined(@network, @groups)
 
 pub fn Sequence.new() -> Sequence {
+  claim every id: ReportId { result.report(id) is none }
+
   Sequence { network: Network(), groups: Groups(), last_id: 0 }
 }
 
@@ -143,22 +145,7 @@ pub fn Sequence.total(self, range: Range) -> i128? {
     }
   }
 
-  prove every entries: Entries {
-    if @allows(entries) and @groups.are_together(range.start, range.end) {
-      entries.total(range) == @groups.level(range.end) - @groups.level(range.start)
-    }
-  } by {
-    levels_are_forced(self, entries, range)
-  }
-
-  prove every total: Int {
-    if not @groups.are_together(range.start, range.end) {
-      any entries: Entries { @allows(entries) and entries.total(range) == total }
-    }
-  } by {
-    any_total_fits(self, range, total)
-  }
-
+  proof groups_decide_total(self, range)
   @groups.total(range.start, range.end)
 }
 
@@ -185,14 +172,7 @@ fn Sequence.explain_known(self, range: Range) -> Explanation {
 
   :chain(steps) =
     @network.route(range.start, range.end) else panic("a chain joins any two boundaries of a group")
-  prove every entries: Entries {
-    if every step in steps { entries.agree_with(step.report) } {
-      entries.total(range) == steps.sum(step => step.amount())
-    }
-  } by {
-    chain_gives_total(entries, steps, range.start, range.end)
-  }
-
+  proof chain_implies_total(steps, range)
   proof chain_gives_levels(self, steps, range.start, range.end)
   Explanation { range, total: steps.sum(step => step.amount()), steps }
 }

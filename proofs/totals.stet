@@ -191,3 +191,23 @@ proof fn any_total_fits(sequence: Sequence, range: Range, total: Int) {
   )
   prove sequence.allows(entries) and entries.total(range) == total
 }
+
+// Within a group the levels give the only possible total, and between groups any total is possible.
+proof fn groups_decide_total(sequence: Sequence, range: Range) {
+  spec groups = sequence.groups
+  claim every entries: Entries {
+    if sequence.allows(entries) and groups.are_together(range.start, range.end) {
+      entries.total(range) == groups.level(range.end) - groups.level(range.start)
+    }
+  } by {
+    levels_are_forced(sequence, entries, range)
+  }
+
+  claim every total: Int {
+    if not groups.are_together(range.start, range.end) {
+      any entries: Entries { sequence.allows(entries) and entries.total(range) == total }
+    }
+  } by {
+    any_total_fits(sequence, range, total)
+  }
+}
