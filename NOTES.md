@@ -12,3 +12,12 @@
 4. A report is only refused if it contradicts the others. I'm then shown a chain of reports that gives another total, and nothing changes.
 5. A withdrawn report no longer counts for anything, and the others stay as they were.
 6. Every measurement that's suggested tells me something new, even after I've taken the others in the same list.
+
+## Other rules
+- A report that the others already imply is accepted and kept, so it still counts if they're withdrawn.
+- A refused report isn't kept. It has to be added again once the mistaken one has been withdrawn.
+- A source is only a label. It may be empty, and several reports may share it.
+- An empty range has a known total of 0, with a chain of no reports. A report that gives it any other total is refused.
+- Each sequence numbers its reports from 1, so an id only makes sense to the sequence that gave it.
+- If several measurements of the same length would settle a total, the earliest is suggested.
+- The entry at the highest Int is never known, since no range can include it.
