@@ -1,6 +1,7 @@
 test "a range may be empty, but not backward" {
   expect Range(3, 3) == Range { start: 3, end: 3 }
   expect Range(3, 2) fails BackwardRange { start: 3, end: 2 }
+  expect BackwardRange { start: 3, end: 2 }.text() == "the range 3..2 ends before it starts"
 }
 
 test "subtracting a report walks it backward, even with the lowest total" {

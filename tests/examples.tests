@@ -124,3 +124,23 @@ test "suggestions for the widest range come at once" {
   expect days.suggest_for_values(Range(high - 1, high), limit: 5) == [Range(high - 1, high)]
   expect days.suggest_for_total(Range(low, high)) == Range(low, high)
 }
+
+test "what's known before zero is listed, and the gap there is suggested" {
+  var days = Sequence()
+  _ = days.add(Range(-40, -11), 290, "last month")
+  _ = days.add(Range(-10, -9), 8, "one day")
+  _ = days.add(Range(-9, 5), 140, "fortnight")
+  expect days.known_totals().map(known => "{known.range}={known.total}")
+    == ["-40..-11=290", "-10..-9=8", "-9..5=140"]
+  expect days.known_values().map(known => "{known.index}={known.value}") == ["-10=8"]
+  expect days.suggest_for_total(Range(-40, 5)) == Range(-11, -10)
+}
+
+test "withdrawing a report twice doesn't remove one that was added in between" {
+  var days = Sequence()
+  first = days.add(Range(0, 3), 10, "a")
+  _ = days.withdraw(first)
+  second = days.add(Range(0, 3), 10, "a")
+  expect (first.number, second.number) == (1, 2)
+  expect days.withdraw(first) is none and days.total(Range(0, 3)) == 10
+}

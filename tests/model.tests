@@ -1,47 +1,91 @@
 // Runs random histories through a Sequence and through the model in equations.tests.
+import sim
 import totals { Explanation, KnownTotal, KnownValue, Range, Report, ReportId, Sequence }
 import ./equations { Equation, entry_count, solve }
 
-type Boundary = Int where 0 <= it <= entry_count
+// The model numbers its boundaries from 0, and a layout says which Int each position stands for.
+// Where two neighbors aren't consecutive, the model's entry is the total of all that's between
+// them.
+type Position = Int where 0 <= it <= entry_count
+type Layout = List<Int>
+
+fn consecutive_from(first: Int) -> Layout { List.filled_by(entry_count + 1, at => first + at) }
+
+const consecutive_layouts: List<Layout> = [
+  consecutive_from(0),
+  consecutive_from(-4),
+  consecutive_from(-1000),
+  consecutive_from(Int.min_value()),
+  consecutive_from(Int.max_value() - entry_count),
+]
+
+// These have gaps that tie, gaps too wide for an Int, and boundaries with the same low 32 bits.
+const spread_layouts: List<Layout> = [
+  [-30, -20, -19, -9, 1, 2, 12, 40],
+  [Int.min_value(), -(1 << 32), -1, 0, 1, 1 << 32, (1 << 32) + 1, Int.max_value()],
+  consecutive_from(Int.min_value())[..4] + consecutive_from(Int.max_value() - entry_count)[4..],
+]
+
+const layouts: List<Layout> = consecutive_layouts + spread_layouts
 
 type Action =
-  | add(Boundary, Boundary, Int)
+  | add(Position, Position, Int)
   // Reports the total that the model implies, if there is one, since a random one seldom agrees.
-  | confirm(Boundary, Boundary)
+  | confirm(Position, Position)
   // The number picks one of the reports that are held.
   | withdraw(u8)
 
 // A sequence, and the reports that it ought to hold.
 type Trial {
+  layout: Layout,
   sequence: Sequence = Sequence(),
   held: List<Report> = [],
   withdrawn: List<ReportId> = [],
 }
 
-fn range_between(a: Int, b: Int) -> Range { Range { start: min(a, b), end: max(a, b) } }
+fn Trial.range_between(self, a: Int, b: Int) -> Range {
+  Range { start: @layout[min(a, b)], end: @layout[max(a, b)] }
+}
 
-fn all_ranges() -> List<Range> {
+// The positions of a range's ends.
+fn Trial.positions(self, range: Range) -> (Int, Int) {
+  start = @layout.find(range.start) else panic("{range} starts outside the layout")
+  end = @layout.find(range.end) else panic("{range} ends outside the layout")
+  (start, end)
+}
+
+fn Trial.all_ranges(self) -> List<Range> {
   var ranges = List<Range>()
   for start in 0..=entry_count {
-    for end in start..=entry_count { ranges.push(Range { start, end }) }
+    for end in start..=entry_count { ranges.push(@range_between(start, end)) }
   }
 
   ranges
 }
 
-fn equations_of(reports: [Report]) -> List<Equation> {
-  reports.map(report => {
-    Equation { start: report.range.start, end: report.range.end, total: report.total }
-  })
+fn width(range: Range) -> i128 { i128(range.end) - range.start }
+
+fn Trial.equation(self, range: Range, total: Int) -> Equation {
+  (start, end) = @positions(range)
+  Equation { start, end, total }
 }
 
-fn Trial.implied(self, range: Range) -> i128? { solve(equations_of(@held), range.start, range.end) }
+fn Trial.equations_of(self, reports: [Report]) -> List<Equation> {
+  reports.map(report => @equation(report.range, report.total))
+}
+
+fn Trial.implied_by(self, equations: [Equation], range: Range) -> i128? {
+  (start, end) = @positions(range)
+  solve(equations, start, end)
+}
+
+fn Trial.implied(self, range: Range) -> i128? { @implied_by(@equations_of(@held), range) }
 
 fn Trial.act(edit self, action: Action) {
   match action {
-    :add(a, b, total) => @add(range_between(a, b), total)
+    :add(a, b, total) => @add(@range_between(a, b), total)
     :confirm(a, b) => {
-      range = range_between(a, b)
+      range = @range_between(a, b)
       if Int.of(@implied(range) else 1) is some(total) { @add(range, total) }
     }
     :withdraw(pick) => if not @held.is_empty() {
@@ -74,23 +118,26 @@ fn Trial.check_explanation(self, range: Range, explanation: Explanation) {
   for step in explanation.steps {
     expect @held.has(step.report)
     sign = if step.sign is :plus { 1 } else { -1 }
-    for entry in step.report.range.start..step.report.range.end { counts[entry] += sign }
+    (first, last) = @positions(step.report.range)
+    for entry in first..last { counts[entry] += sign }
     sum += sign * i128(step.report.total)
   }
 
   expect sum == explanation.total
-  for entry, count in counts { expect count == Int(range.start <= entry < range.end) }
+  (start, end) = @positions(range)
+  for entry, count in counts { expect count == Int(start <= entry < end) }
 }
 
 fn Trial.check_answers(self) {
   expect @sequence.reports() == @held
   for report in @held { expect @sequence.report(report.id) == report }
   for id in @withdrawn { expect @sequence.report(id) is none }
-  for index in 0..entry_count {
-    expect @sequence.value(index) == @implied(Range { start: index, end: index + 1 })
+  for at in 0..entry_count {
+    range = @range_between(at, at + 1)
+    expect @sequence.value(range.start) == if width(range) == 1 { @implied(range) } else { none }
   }
 
-  for range in all_ranges() {
+  for range in @all_ranges() {
     expect @sequence.total(range) == @implied(range)
     match @sequence.explain(range) {
       some(explanation) => @check_explanation(range, explanation)
@@ -99,14 +146,15 @@ fn Trial.check_answers(self) {
   }
 }
 
-fn trial_after(actions: [Action]) -> Trial {
-  var trial = Trial {}
+fn trial_after(actions: [Action], layout: Layout) -> Trial {
+  var trial = Trial { layout }
   for action in actions { trial.act(action) }
   trial
 }
 
 test "every answer agrees with Gaussian elimination" (actions: List<Action>) {
-  var trial = Trial {}
+  // This test is too slow to run each history on every layout.
+  var trial = Trial { layout: sim.one_of(layouts) }
   for action in actions {
     trial.act(action)
     trial.check_answers()
@@ -114,33 +162,36 @@ test "every answer agrees with Gaussian elimination" (actions: List<Action>) {
 }
 
 // Whether some choice of at most this many reports implies a range's total.
-fn some_imply(chosen: [Report], others: [Report], room: Int, range: Range) -> Bool {
-  if solve(equations_of(chosen), range.start, range.end) is not none { return true }
+fn Trial.some_imply(self, chosen: [Report], others: [Report], room: Int, range: Range) -> Bool {
+  if @implied_by(@equations_of(chosen), range) is not none { return true }
   if room == 0 { return false }
   for at, report in others {
-    if some_imply(chosen + [report], others[at + 1..], room - 1, range) { return true }
+    if @some_imply(chosen + [report], others[at + 1..], room - 1, range) { return true }
   }
 
   false
 }
 
-test "no fewer reports would explain a total" (actions: [Action; 10], a: Boundary, b: Boundary) {
-  trial = trial_after(actions)
-  range = range_between(a, b)
+test "no fewer reports would explain a total" (actions: [Action; 10], a: Position, b: Position) {
+  trial = trial_after(actions, each(layouts))
+  range = trial.range_between(a, b)
   if trial.sequence.explain(range) is some(explanation) and a != b {
-    expect not some_imply([], trial.held, explanation.steps.size - 1, range)
+    expect not trial.some_imply([], trial.held, explanation.steps.size - 1, range)
   }
 }
 
 test "the listings have all that's known, and nothing else" (actions: List<Action>) {
-  trial = trial_after(actions)
+  trial = trial_after(actions, each(layouts))
   var totals = List<KnownTotal>(), values = List<KnownValue>()
-  for range in all_ranges().sorted_by(range => range.end) {
+  for range in trial.all_ranges().sorted_by(range => range.end) {
     total = trial.implied(range) else continue
-    (start, end) = (range.start, range.end)
-    can_be_cut = any cut in start + 1..end { trial.implied(Range { start, end: cut }) is not none }
+    (start, end) = trial.positions(range)
+    can_be_cut = any cut in start + 1..end {
+      trial.implied(trial.range_between(start, cut)) is not none
+    }
+
     if start < end and not can_be_cut { totals.push(KnownTotal { range, total }) }
-    if end == start + 1 { values.push(KnownValue { index: start, value: total }) }
+    if width(range) == 1 { values.push(KnownValue { index: range.start, value: total }) }
   }
 
   expect trial.sequence.known_totals() == totals
@@ -149,17 +200,17 @@ test "the listings have all that's known, and nothing else" (actions: List<Actio
 
 // Whether the reports would determine a range's total, once some other ranges had been measured.
 fn Trial.would_know(self, measured: [Range], range: Range) -> Bool {
-  extra = measured.map(other => Equation { start: other.start, end: other.end, total: 0 })
-  solve(equations_of(@held) + extra, range.start, range.end) is not none
+  extra = measured.map(other => @equation(other, 0))
+  @implied_by(@equations_of(@held) + extra, range) is not none
 }
 
 test "suggestions settle every value, and none is spare" (
   actions: List<Action>,
-  a: Boundary,
-  b: Boundary,
+  a: Position,
+  b: Position,
 ) {
-  trial = trial_after(actions)
-  range = range_between(a, b)
+  trial = trial_after(actions, each(consecutive_layouts))
+  range = trial.range_between(a, b)
   suggestions = trial.sequence.suggest_for_values(range, 100)
   for index in range.start..range.end {
     expect trial.would_know(suggestions, Range { start: index, end: index + 1 })
@@ -173,12 +224,12 @@ test "suggestions settle every value, and none is spare" (
 }
 
 test "the suggestion for a total is the shortest that settles it" (actions: [Action; 6]) {
-  trial = trial_after(actions)
-  for range in all_ranges() {
+  trial = trial_after(actions, each(layouts))
+  for range in trial.all_ranges() {
     expected = if trial.implied(range) is none {
-      all_ranges()
+      trial.all_ranges()
         .filter(other => trial.would_know([other], range))
-        .min_by(other => (other.end - other.start, other.start))
+        .min_by(other => (width(other), other.start))
     } else {
       none
     }
