@@ -28,7 +28,18 @@ pub type Route =
 
 // One half of a search from both ends. Its cost counts the links of every boundary that it has
 // reached, so it includes the work of the next round.
-type Search { origin: Int, reached: Reached, frontier: List<Int>, cost: Int }
+type Search {
+  origin: Int,
+  reached: Reached,
+  frontier: List<Int>,
+  cost: Int,
+
+  // How many rounds it has begun, and the round in which it reached each boundary.
+  rounds: ProofOnly<Int>,
+  depths: ProofOnly<SpecMap<Int, Int>>,
+}
+
+const max_size = 1 << 56
 
 pub fn Network.new() -> Network {
   claim result.reports.is_empty()
@@ -90,6 +101,7 @@ pub fn Network.link_count(self, boundary: Int) -> Size {
 // It searches from both ends, and always advances the cheaper half. So where there's no chain, the
 // work depends only on the smaller island, and that's the one that's returned.
 pub fn Network.route(self, from: Int, to: Int) -> Route {
+  claim terminates
   claim if result is :chain(steps) { is_chain(steps, from, to) and @holds_all(steps) }
   claim if result is :island(island) {
     island.has(from) != island.has(to)
@@ -101,11 +113,16 @@ pub fn Network.route(self, from: Int, to: Int) -> Route {
 
   var forward = @search_from(from), backward = @search_from(to)
   loop {
+    // Each round finishes with at least one more boundary, and a Map's size is limited.
+    decreases 2 * max_size - forward.finished_count() - backward.finished_count()
     invariant forward.origin == from and backward.origin == to
     invariant @is_trail(forward.reached, from) and @is_trail(backward.reached, to)
     invariant @is_joined(forward.reached, from) and @is_joined(backward.reached, to)
     invariant @has_frontier(forward) and @has_frontier(backward)
     invariant are_apart(forward.reached, backward.reached)
+    invariant @has_depths(forward) and @has_depths(backward)
+    invariant forward.rounds <= forward.finished_count()
+      and backward.rounds <= backward.finished_count()
 
     proof @finished_search_is_closed(forward)
     proof @finished_search_is_closed(backward)
@@ -127,7 +144,14 @@ pub fn Network.route(self, from: Int, to: Int) -> Route {
 fn Network.search_from(self, origin: Int) -> Search {
   var reached = Reached()
   reached[origin] = none
-  Search { origin, reached, frontier: [origin], cost: @link_count(origin) }
+  Search {
+    origin,
+    reached,
+    frontier: [origin],
+    cost: @link_count(origin),
+    rounds: proof_only(0),
+    depths: proof_only(SpecMap<Int, Int>()),
+  }
 }
 
 // Takes a search one link further in every direction. It stops early if it comes to a boundary that
@@ -136,7 +160,10 @@ fn Network.advance(self, edit search: Search, other_half: Reached) -> Int? {
   proved require @is_trail(search.reached, search.origin)
     and @is_joined(search.reached, search.origin)
   proved require @has_frontier(search) and are_apart(search.reached, other_half)
+  proved require @has_depths(search) and search.rounds <= search.finished_count()
   claim search.origin == old search.origin and @is_trail(search.reached, search.origin)
+  claim @has_depths(search) and search.rounds == old search.rounds + 1
+  claim if result is none { search.finished_count() == old search.reached.size }
   claim if result is some(middle) {
     search.reached.has(middle) and other_half.has(middle)
   } else {
@@ -145,8 +172,13 @@ fn Network.advance(self, edit search: Search, other_half: Reached) -> Int? {
       and are_apart(search.reached, other_half)
   }
 
+  spec before = search
+  search.rounds = proof_only(search.rounds + 1)
   var next_frontier = List<Int>()
   for at, boundary in search.frontier {
+    invariant @has_depths(search)
+      and search.reached.size == before.reached.size + next_frontier.size
+    invariant every next in search.frontier { search.depth(next) < search.rounds }
     invariant @is_trail(search.reached, search.origin) and @is_joined(search.reached, search.origin)
     invariant every next in next_frontier { search.reached.has(next) }
     invariant every seen, _ in search.reached {
@@ -157,6 +189,9 @@ fn Network.advance(self, edit search: Search, other_half: Reached) -> Int? {
 
     links = @links.get(boundary) else continue
     for id, neighbor in links {
+      invariant @has_depths(search)
+        and search.reached.size == before.reached.size + next_frontier.size
+      invariant every next in search.frontier { search.depth(next) < search.rounds }
       invariant @is_trail(search.reached, search.origin)
         and @is_joined(search.reached, search.origin)
       invariant are_apart(search.reached, other_half)
@@ -174,6 +209,7 @@ fn Network.advance(self, edit search: Search, other_half: Reached) -> Int? {
       prove other_end(@reports, neighbor, id) == boundary
       if search.reached.has(neighbor) { continue }
       search.reached[neighbor] = id
+      search.depths = proof_only(search.depths.with_entry(neighbor, search.rounds))
       if other_half.has(neighbor) { return neighbor }
       next_frontier.push(neighbor)
       search.cost += @link_count(neighbor)
@@ -187,10 +223,12 @@ fn Network.advance(self, edit search: Search, other_half: Reached) -> Int? {
 // Returns the chain from a boundary that a search has reached back to where that search began.
 fn Network.chain_back(self, search: Search, from: Int) -> List<Step> {
   proved require @is_trail(search.reached, search.origin) and search.reached.has(from)
+  proved require @has_depths(search)
   claim is_chain(result, from, search.origin) and @holds_all(result)
 
   var steps = List<Step>(), at = from
   while search.reached[at] is some(id) {
+    decreases search.depth(at)
     invariant search.reached.has(at) and is_chain(steps, from, at) and @holds_all(steps)
 
     report = @reports[id]
@@ -271,6 +309,20 @@ spec fn Network.is_trail(self, reached: Reached, origin: Int) -> Bool {
     } else {
       boundary == origin
     }
+  }
+}
+
+spec fn Search.depth(self, boundary: Int) -> Int { @depths.get(boundary) else 0 }
+
+spec fn Search.finished_count(self) -> Int { @reached.size - @frontier.size }
+
+// Whether the trail always leads back to an earlier round, so that it can't go in a circle.
+spec fn Network.has_depths(self, search: Search) -> Bool {
+  every boundary, led_by in search.reached {
+    0 <= search.depth(boundary) <= search.rounds
+      and if led_by is some(id) and other_end(@reports, boundary, id) is some(previous) {
+        search.depth(previous) < search.depth(boundary)
+      }
   }
 }
 
