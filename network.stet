@@ -2,6 +2,9 @@
 //
 // A range's total is the running total at its end minus the one at its start. So the reports
 // determine it exactly when a chain of links joins those two boundaries.
+
+part proofs/network
+
 import ./report { Report, ReportId, Step, is_chain }
 
 pub type Network {
@@ -103,6 +106,7 @@ pub fn Network.link_count(self, boundary: Int) -> Size {
 pub fn Network.route(self, from: Int, to: Int) -> Route {
   claim terminates
   claim if result is :chain(steps) { is_chain(steps, from, to) and @holds_all(steps) }
+  claim if result is :chain(steps) { @has_no_chain_below(steps.size, from, to) }
   claim if result is :island(island) {
     island.has(from) != island.has(to)
       and @is_closed(keys_of(island))
@@ -121,6 +125,7 @@ pub fn Network.route(self, from: Int, to: Int) -> Route {
     invariant @has_frontier(forward) and @has_frontier(backward)
     invariant are_apart(forward.reached, backward.reached)
     invariant @has_depths(forward) and @has_depths(backward)
+    invariant @is_breadth_first(forward) and @is_breadth_first(backward)
     invariant forward.rounds <= forward.finished_count()
       and backward.rounds <= backward.finished_count()
 
@@ -129,6 +134,7 @@ pub fn Network.route(self, from: Int, to: Int) -> Route {
     if forward.frontier.is_empty() { return :island(forward.reached) }
     if backward.frontier.is_empty() { return :island(backward.reached) }
 
+    proof @no_chain_yet(forward, backward)
     meeting = if forward.cost <= backward.cost {
       @advance(edit forward, backward.reached)
     } else {
@@ -161,9 +167,13 @@ fn Network.advance(self, edit search: Search, other_half: Reached) -> Int? {
     and @is_joined(search.reached, search.origin)
   proved require @has_frontier(search) and are_apart(search.reached, other_half)
   proved require @has_depths(search) and search.rounds <= search.finished_count()
+  proved require @is_breadth_first(search)
   claim search.origin == old search.origin and @is_trail(search.reached, search.origin)
   claim @has_depths(search) and search.rounds == old search.rounds + 1
-  claim if result is none { search.finished_count() == old search.reached.size }
+  claim if result is none {
+    search.finished_count() == old search.reached.size and @is_breadth_first(search)
+  }
+
   claim if result is some(middle) {
     search.reached.has(middle) and other_half.has(middle)
   } else {
@@ -176,11 +186,15 @@ fn Network.advance(self, edit search: Search, other_half: Reached) -> Int? {
   search.rounds = proof_only(search.rounds + 1)
   var next_frontier = List<Int>()
   for at, boundary in search.frontier {
+    invariant is_a_round_on(before, search)
     invariant @has_depths(search)
       and search.reached.size == before.reached.size + next_frontier.size
     invariant every next in search.frontier { search.depth(next) < search.rounds }
     invariant @is_trail(search.reached, search.origin) and @is_joined(search.reached, search.origin)
-    invariant every next in next_frontier { search.reached.has(next) }
+    invariant every next in next_frontier {
+      search.reached.has(next) and not before.reached.has(next)
+    }
+
     invariant every seen, _ in search.reached {
       search.frontier[at..].has(seen)
         or next_frontier.has(seen)
@@ -189,6 +203,7 @@ fn Network.advance(self, edit search: Search, other_half: Reached) -> Int? {
 
     links = @links.get(boundary) else continue
     for id, neighbor in links {
+      invariant is_a_round_on(before, search)
       invariant @has_depths(search)
         and search.reached.size == before.reached.size + next_frontier.size
       invariant every next in search.frontier { search.depth(next) < search.rounds }
@@ -196,7 +211,10 @@ fn Network.advance(self, edit search: Search, other_half: Reached) -> Int? {
         and @is_joined(search.reached, search.origin)
       invariant are_apart(search.reached, other_half)
       invariant every next in search.frontier { search.reached.has(next) }
-      invariant every next in next_frontier { search.reached.has(next) }
+      invariant every next in next_frontier {
+        search.reached.has(next) and not before.reached.has(next)
+      }
+
       invariant every seen, _ in search.reached {
         search.frontier[at..].has(seen)
           or next_frontier.has(seen)
@@ -214,9 +232,12 @@ fn Network.advance(self, edit search: Search, other_half: Reached) -> Int? {
       next_frontier.push(neighbor)
       search.cost += @link_count(neighbor)
     }
+
+    prove @is_explored(search.reached, boundary)
   }
 
   search.frontier = next_frontier
+  proof @round_is_breadth_first(before, search)
   none
 }
 
@@ -225,10 +246,12 @@ fn Network.chain_back(self, search: Search, from: Int) -> List<Step> {
   proved require @is_trail(search.reached, search.origin) and search.reached.has(from)
   proved require @has_depths(search)
   claim is_chain(result, from, search.origin) and @holds_all(result)
+  claim result.size <= search.depth(from)
 
   var steps = List<Step>(), at = from
   while search.reached[at] is some(id) {
     decreases search.depth(at)
+    invariant steps.size + search.depth(at) <= search.depth(from)
     invariant search.reached.has(at) and is_chain(steps, from, at) and @holds_all(steps)
 
     report = @reports[id]
@@ -255,6 +278,13 @@ fn turned_around(steps: [Step]) -> List<Step> {
 
 pub spec fn Network.holds_all(self, steps: [Step]) -> Bool {
   every step in steps { @reports.get(step.report.id) == step.report }
+}
+
+// Whether every chain of held reports between two boundaries has at least this many steps.
+pub spec fn Network.has_no_chain_below(self, size: Int, from: Int, to: Int) -> Bool {
+  every steps: List<Step> {
+    if is_chain(steps, from, to) and @holds_all(steps) { steps.size >= size }
+  }
 }
 
 // Whether no report leads out of a set of boundaries.

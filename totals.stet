@@ -275,12 +275,16 @@ pub spec fn Sequence.allows(self, entries: Entries) -> Bool {
   every _, report in @network.reports { entries.agree_with(report) }
 }
 
-// Whether an explanation is a chain of held reports, which imply its total without any others.
+// Whether an explanation is a shortest chain of held reports, which imply its total without any
+// others, and add up to it when each is given its sign.
 pub spec fn Sequence.is_explained_by(self, range: Range, explanation: Explanation) -> Bool {
   spec steps = explanation.steps
   explanation.range == range
     and is_chain(steps, range.start, range.end)
     and @network.holds_all(steps)
+    and @network.has_no_chain_below(steps.size, range.start, range.end)
+    and explanation.total
+      == steps.sum(step => if step.sign is :plus { step.report.total } else { -step.report.total })
     and every entries: Entries {
       if every step in steps { entries.agree_with(step.report) } {
         entries.total(range) == explanation.total
