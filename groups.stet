@@ -3,12 +3,17 @@
 // Boundaries that are joined by reports form a group. Each has a level, which is its running total
 // measured from a zero that the group shares. The total between two boundaries of one group is then
 // the difference of their levels.
+import ./limits { worn_out }
 import ./network { Reached }
 
 // A boundary that no report mentions is alone, and isn't stored.
 pub type Group = alone(Int) | numbered(Int)
 
-pub data Mark { number: Int, level: i128 }
+// The limit leaves room in an i128 to add up several levels. Moving an island takes the furthest
+// level no more than 2^63 further for each boundary that's moved.
+pub type Level = i128 where -(1 << 124) <= it <= 1 << 124
+
+pub data Mark { number: Int, level: Level }
 
 pub type Groups { pub readonly marks: Map<Int, Mark>, last_number: Int }
   claim every _, mark in @marks { mark.number <= @last_number }
@@ -23,7 +28,7 @@ pub fn Groups.group(self, boundary: Int) -> Group {
   if @marks.get(boundary) is some(mark) { :numbered(mark.number) } else { :alone(boundary) }
 }
 
-pub fn Groups.level(self, boundary: Int) -> i128 { @marks.get(boundary)?.level else 0 }
+pub fn Groups.level(self, boundary: Int) -> Level { @marks.get(boundary)?.level else 0 }
 
 // Returns the total from one boundary to another, if they're in the same group.
 pub fn Groups.total(self, from: Int, to: Int) -> i128? {
@@ -41,7 +46,7 @@ pub fn Groups.members(self, boundary: Int) -> List<Int> {
 
 // Moves an island into the group of a boundary outside it. The island's levels all shift by the
 // same amount, so that the total from the boundary inside it to the one outside is the given one.
-pub fn Groups.join(edit self, island: Reached, inside: Int, outside: Int, total: i128) {
+pub fn Groups.join(edit self, island: Reached, inside: Int, outside: Int, total: Level) {
   proved require not island.has(outside)
   spec before = old self
   claim every boundary: Int {
@@ -69,7 +74,7 @@ pub fn Groups.join(edit self, island: Reached, inside: Int, outside: Int, total:
 // Returns the number of a boundary's group, which gets one if the boundary was alone.
 fn Groups.number_for(edit self, boundary: Int) -> Int {
   if @marks.get(boundary) is some(mark) { return mark.number }
-  @last_number += 1
+  @last_number = @last_number.checked_add(1) else worn_out()
   @marks[boundary] = Mark { number: @last_number, level: 0 }
   @last_number
 }
@@ -89,11 +94,12 @@ pub fn Groups.split_off(edit self, island: Reached) {
     }
   }
 
-  @last_number += 1
+  @last_number = @last_number.checked_add(1) else worn_out()
   move(edit @marks, island, @last_number, 0)
 }
 
 fn move(edit marks: Map<Int, Mark>, island: Reached, number: Int, shift: i128) {
+  require -(1 << 126) <= shift <= 1 << 126
   claim every boundary: Int {
     if island.has(boundary) {
       marks.get(boundary) is some(mark)
@@ -105,7 +111,8 @@ fn move(edit marks: Map<Int, Mark>, island: Reached, number: Int, shift: i128) {
   }
 
   for boundary, _ in island {
-    marks[boundary] = Mark { number, level: (marks.get(boundary)?.level else 0) + shift }
+    level = Level.of((marks.get(boundary)?.level else 0) + shift) else worn_out()
+    marks[boundary] = Mark { number, level }
   }
 }
 

@@ -35,12 +35,13 @@ type Search {
   origin: Int,
   reached: Reached,
   frontier: List<Int>,
-  cost: Int,
+  cost: i128,
 
   // How many rounds it has begun, and the round in which it reached each boundary.
   rounds: ProofOnly<Int>,
   depths: ProofOnly<SpecMap<Int, Int>>,
 }
+  claim @cost <= @reached.size * max_size
 
 const max_size = 1 << 56
 

@@ -5,10 +5,14 @@
 
 pub module
 
+must only panic explicitly
+must terminate
+
 part proofs/totals
 
 import ./entries as meaning { chain_implies_total }
 import ./groups { Group, Groups }
+import ./limits { worn_out }
 import ./network { Network, Reached, keys_of }
 import ./report as reports { is_chain }
 
@@ -62,6 +66,7 @@ pub fn Sequence.new() -> Sequence {
 // is kept too, since it still counts if they're withdrawn.
 pub fn Sequence.add(edit self, range: Range, total: Int, source: Str) -> ReportId fails Conflict {
   spec before = old self
+  claim never panics except [worn_out]
   claim fails == (before.total(range) is some(known) and known != total)
   claim if fails { identical(self, before) }
   claim if fails Conflict(conflict) {
@@ -84,8 +89,8 @@ pub fn Sequence.add(edit self, range: Range, total: Int, source: Str) -> ReportI
       fail Conflict { source, refused_total: total, implied: @explain_known(range) }
     }
     none => {
-      :island(island) =
-        @network.route(range.start, range.end) else panic("no chain joins two groups")
+      proof chains_stay_in_groups(self, range)
+      :island(island) = @network.route(range.start, range.end) else never
       if island.has(range.start) {
         @groups.join(island, range.start, range.end, total)
       } else {
@@ -94,7 +99,7 @@ pub fn Sequence.add(edit self, range: Range, total: Int, source: Str) -> ReportI
     }
   }
 
-  @last_id += 1
+  @last_id = @last_id.checked_add(1) else worn_out()
   id = ReportId { number: @last_id }
   @network.insert(Report { id, range, total, source })
   id
@@ -103,6 +108,7 @@ pub fn Sequence.add(edit self, range: Range, total: Int, source: Str) -> ReportI
 // Removes a report and returns it, or returns none if it isn't held.
 pub fn Sequence.withdraw(edit self, id: ReportId) -> Report? {
   spec before = old self
+  claim never panics except [worn_out]
   claim result == before.report(id) and @report(id) is none
   claim every other: ReportId { other == id or @report(other) == before.report(other) }
 
@@ -133,6 +139,7 @@ fn forget_if_unused(edit groups: Groups, network: Network, boundary: Int) {
 
 // Returns a range's total, or none if it's still unknown. It takes constant time.
 pub fn Sequence.total(self, range: Range) -> i128? {
+  claim never panics
   claim if result is some(total) {
     // However the entries could be, this is their total.
     every entries: Entries {
@@ -151,6 +158,7 @@ pub fn Sequence.total(self, range: Range) -> i128? {
 
 // Returns one entry, or none if it's still unknown.
 pub fn Sequence.value(self, index: Int) -> i128? {
+  claim never panics
   claim result
     == if index < Int.max_value() { @total(Range { start: index, end: index + 1 }) } else { none }
 
@@ -160,6 +168,7 @@ pub fn Sequence.value(self, index: Int) -> i128? {
 
 // Returns a range's total with as few reports as imply it, or none if it's still unknown.
 pub fn Sequence.explain(self, range: Range) -> Explanation? {
+  claim never panics
   claim result?.total == @total(range)
   claim if result is some(explanation) { @is_explained_by(range, explanation) }
 
@@ -167,11 +176,12 @@ pub fn Sequence.explain(self, range: Range) -> Explanation? {
 }
 
 fn Sequence.explain_known(self, range: Range) -> Explanation {
+  proved require @groups.are_together(range.start, range.end)
   claim @is_explained_by(range, result)
   claim result.total == @groups.level(range.end) - @groups.level(range.start)
 
-  :chain(steps) =
-    @network.route(range.start, range.end) else panic("a chain joins any two boundaries of a group")
+  // Reports hold a group together, so neither end is on an island without the other.
+  :chain(steps) = @network.route(range.start, range.end) else never
   proof chain_implies_total(steps, range)
   proof chain_gives_levels(self, steps, range.start, range.end)
   Explanation { range, total: steps.sum(step => step.amount()), steps }
@@ -180,13 +190,19 @@ fn Sequence.explain_known(self, range: Range) -> Explanation {
 // Returns each known range that can't be cut into two known ones, in the order of their ends. Any
 // other known range is some of these laid end to end.
 pub fn Sequence.known_totals(self) -> List<KnownTotal> {
+  claim never panics
   claim every known in result { @total(known.range) == known.total }
 
   var totals = List<KnownTotal>(), latest_in_group = Map<Group, Int>()
-  for end in @groups.boundaries() {
+  ends = @groups.boundaries()
+  for at, end in ends {
+    invariant every group, latest in latest_in_group {
+      @groups.group(latest) == group and ends[..at].has(latest)
+    }
+
     start = latest_in_group.put(@groups.group(end), end) else continue
     range = Range { start, end }
-    totals.push(KnownTotal { range, total: @total(range) else panic("its ends share a group") })
+    totals.push(KnownTotal { range, total: @total(range) else never })
   }
 
   totals
@@ -194,6 +210,7 @@ pub fn Sequence.known_totals(self) -> List<KnownTotal> {
 
 // Returns every entry that's known, in order.
 pub fn Sequence.known_values(self) -> List<KnownValue> {
+  claim never panics
   claim every known in result { @value(known.index) == known.value }
 
   @groups.boundaries().filter_map(index => KnownValue { index, value: try @value(index) })
@@ -203,6 +220,7 @@ pub fn Sequence.known_values(self) -> List<KnownValue> {
 // there are more than the limit. Each is of one entry, and adds information even after all the
 // others.
 pub fn Sequence.suggest_for_values(self, range: Range, limit: Size) -> List<Range> {
+  claim never panics
   claim result.size <= limit
   claim every suggestion in result {
     range.start <= suggestion.start and suggestion.end <= range.end and @total(suggestion) is none
@@ -241,6 +259,7 @@ pub fn Sequence.suggest_for_values(self, range: Range, limit: Size) -> List<Rang
 // Suggests the shortest single measurement that would settle a range's total, which may lie outside
 // that range. It takes the earliest of equals, and returns none if the total is already known.
 pub fn Sequence.suggest_for_total(self, range: Range) -> Range? {
+  claim never panics
   claim (result is none) == (@total(range) is not none)
   claim if result is some(suggestion) { @total(suggestion) is none }
 
@@ -263,6 +282,8 @@ pub fn Sequence.report(self, id: ReportId) -> Report? { @network.reports.get(id)
 
 // Returns the reports that are held, in the order that they were added.
 pub fn Sequence.reports(self) -> List<Report> {
+  claim never panics
+
   @network.reports.values().sorted_by(report => report.id.number)
 }
 

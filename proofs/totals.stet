@@ -114,8 +114,19 @@ proof fn split_groups_hold(
   }
 }
 
+proof fn chains_stay_in_groups(sequence: Sequence, range: Range) {
+  claim every steps: List<Step> {
+    if sequence.network.holds_all(steps) and is_chain(steps, range.start, range.end) {
+      sequence.groups.are_together(range.start, range.end)
+    }
+  } by {
+    chain_gives_levels(sequence, steps, range.start, range.end)
+  }
+}
+
 proof fn chain_gives_levels(sequence: Sequence, steps: [Step], from: Int, to: Int) {
   require is_chain(steps, from, to), sequence.network.holds_all(steps)
+  claim sequence.groups.are_together(from, to)
   claim steps.sum(step => step.amount()) == sequence.groups.level(to) - sequence.groups.level(from)
 
   if steps.last() is some(last) {
