@@ -36,7 +36,14 @@ pub fn Groups.total(self, from: Int, to: Int) -> i128? {
 }
 
 // Returns the boundaries that are stored, in order.
-pub fn Groups.boundaries(self) -> List<Int> { @marks.keys().sorted() }
+pub fn Groups.boundaries(self) -> List<Int> {
+  claim every boundary: Int { result.has(boundary) == @marks.has(boundary) }
+  claim every later in 0..result.size {
+    every earlier in 0..later { result[earlier] < result[later] }
+  }
+
+  @marks.keys().sorted()
+}
 
 // Returns all of a boundary's group, in no particular order.
 pub fn Groups.members(self, boundary: Int) -> List<Int> {

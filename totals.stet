@@ -191,7 +191,17 @@ fn Sequence.explain_known(self, range: Range) -> Explanation {
 // other known range is some of these laid end to end.
 pub fn Sequence.known_totals(self) -> List<KnownTotal> {
   claim never panics
-  claim every known in result { @total(known.range) == known.total }
+  claim every known in result {
+    @total(known.range) == known.total and @is_piece(known.range)
+  }
+
+  claim every range: Range {
+    if @is_piece(range) {
+      any known in result { known.range == range }
+    }
+  }
+
+  claim every at in 1..result.size { result[at - 1].range.end < result[at].range.end }
 
   var totals = List<KnownTotal>(), latest_in_group = Map<Group, Int>()
   ends = @groups.boundaries()
@@ -199,6 +209,26 @@ pub fn Sequence.known_totals(self) -> List<KnownTotal> {
     invariant every group, latest in latest_in_group {
       @groups.group(latest) == group and ends[..at].has(latest)
     }
+
+    invariant every done in ends[..at] {
+      latest_in_group.get(@groups.group(done)) is some(latest) and done <= latest
+    }
+
+    invariant every known in totals {
+      @total(known.range) == known.total
+        and @is_piece(known.range)
+        and ends[..at].has(known.range.end)
+    }
+
+    invariant every range: Range {
+      if @is_piece(range) and ends[..at].has(range.end) {
+        any known in totals { known.range == range }
+      }
+    }
+
+    invariant every i in 1..totals.size { totals[i - 1].range.end < totals[i].range.end }
+
+    prove every boundary in ends { ends[..at].has(boundary) == (boundary < end) }
 
     start = latest_in_group.put(@groups.group(end), end) else continue
     range = Range { start, end }
@@ -212,6 +242,13 @@ pub fn Sequence.known_totals(self) -> List<KnownTotal> {
 pub fn Sequence.known_values(self) -> List<KnownValue> {
   claim never panics
   claim every known in result { @value(known.index) == known.value }
+  claim every index: Int {
+    if @value(index) is not none {
+      any known in result { known.index == index }
+    }
+  }
+
+  claim every at in 1..result.size { result[at - 1].index < result[at].index }
 
   @groups.boundaries().filter_map(index => KnownValue { index, value: try @value(index) })
 }
@@ -283,6 +320,12 @@ pub fn Sequence.report(self, id: ReportId) -> Report? { @network.reports.get(id)
 // Returns the reports that are held, in the order that they were added.
 pub fn Sequence.reports(self) -> List<Report> {
   claim never panics
+  claim every report in result { @report(report.id) == report }
+  claim every id: ReportId {
+    if @report(id) is some(report) { result.has(report) }
+  }
+
+  claim every at in 1..result.size { result[at - 1].id.number < result[at].id.number }
 
   @network.reports.values().sorted_by(report => report.id.number)
 }
@@ -294,6 +337,15 @@ pub type Entries = meaning.Entries
 // Whether some entries agree with every report that's held.
 pub spec fn Sequence.allows(self, entries: Entries) -> Bool {
   every _, report in @network.reports { entries.agree_with(report) }
+}
+
+// Whether a range has entries and a known total, and can't be cut into two known ranges.
+pub spec fn Sequence.is_piece(self, range: Range) -> Bool {
+  range.start < range.end
+    and @total(range) is not none
+    and every cut in range.start + 1..range.end {
+      @total(Range { start: range.start, end: cut }) is none
+    }
 }
 
 // Whether an explanation is a shortest chain of held reports, which imply its total without any
