@@ -7,6 +7,9 @@ pub data Range { start: Int, end: Int } where start <= end
 pub data BackwardRange { start: Int, end: Int }
 
 pub fn Range.new(start: Int, end: Int) -> Range fails BackwardRange {
+  claim fails == (end < start)
+  claim if succeeds { result.start == start and result.end == end }
+
   if end < start { fail BackwardRange { start, end } }
   Range { start, end }
 }

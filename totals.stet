@@ -53,11 +53,14 @@ pub data KnownValue { index: Int, value: i128 }
 
 pub type Sequence { network: Network, groups: Groups, last_id: Int }
   claim every id, _ in @network.reports { id.number <= @last_id }
+  // An id that's been given stays given, whatever method is added later.
+  claim every method { @last_id >= old @last_id }
   claim levels_fit(@network, @groups)
   claim groups_are_joined(@network, @groups)
 
 pub fn Sequence.new() -> Sequence {
   claim every id: ReportId { result.report(id) is none }
+  claim result.ids_given() == 0
 
   Sequence { network: Network(), groups: Groups(), last_id: 0 }
 }
@@ -78,6 +81,10 @@ pub fn Sequence.add(edit self, range: Range, total: Int, source: Str) -> ReportI
 
   claim if succeeds {
     before.report(result) is none and @report(result) == Report { id: result, range, total, source }
+  }
+
+  claim if succeeds {
+    result.number == before.ids_given() + 1 and @ids_given() == result.number
   }
 
   claim if succeeds {
@@ -111,6 +118,7 @@ pub fn Sequence.withdraw(edit self, id: ReportId) -> Report? {
   claim never panics except [worn_out]
   claim result == before.report(id) and @report(id) is none
   claim every other: ReportId { other == id or @report(other) == before.report(other) }
+  claim @ids_given() == before.ids_given()
 
   report = try @network.remove(id)
   (start, end) = (report.range.start, report.range.end)
@@ -334,6 +342,9 @@ pub fn Sequence.reports(self) -> List<Report> {
 
 pub type Entries = meaning.Entries
 
+// How many reports have been accepted, including any that have since been withdrawn.
+pub spec fn Sequence.ids_given(self) -> Int { @last_id }
+
 // Whether some entries agree with every report that's held.
 pub spec fn Sequence.allows(self, entries: Entries) -> Bool {
   every _, report in @network.reports { entries.agree_with(report) }
@@ -370,4 +381,16 @@ pub proof fn Sequence.is_consistent(self) {
   claim any entries: Entries { @allows(entries) }
 
   prove @allows(example(self, 0, 0))
+}
+
+// Two sequences that hold the same reports give the same totals, however each came to hold them.
+pub proof fn Sequence.depends_only_on_reports(self, other: Sequence, range: Range) {
+  require every id: ReportId { @report(id) == other.report(id) }
+  claim @total(range) == other.total(range)
+
+  prove every entries: Entries { @allows(entries) == other.allows(entries) }
+
+  @is_consistent()
+  groups_decide_total(self, range)
+  groups_decide_total(other, range)
 }
