@@ -18,6 +18,10 @@ pub spec fn Entries.agree_with(self, report: Report) -> Bool {
   @total(report.range) == report.total
 }
 
+pub spec fn Entries.reads_like(self, other: Entries, ranges: [Range]) -> Bool {
+  every range in ranges { @total(range) == other.total(range) }
+}
+
 // A chain's amounts add up to the total between its ends, for any entries that agree with its
 // reports.
 proof fn chain_gives_total(entries: Entries, steps: [Step], from: Int, to: Int) {

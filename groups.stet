@@ -47,6 +47,8 @@ pub fn Groups.boundaries(self) -> List<Int> {
 
 // Returns all of a boundary's group, in no particular order.
 pub fn Groups.members(self, boundary: Int) -> List<Int> {
+  claim every other: Int { result.has(other) == @are_together(other, boundary) }
+
   own = @marks.get(boundary) else return [boundary]
   @marks.filter_map((other, mark) => if mark.number == own.number { other } else { none })
 }

@@ -8,7 +8,7 @@ pub module
 must only panic explicitly
 must terminate
 
-part proofs/totals
+part proofs/suggestions, proofs/totals
 
 import ./entries as meaning { chain_implies_total }
 import ./groups { Group, Groups }
@@ -306,7 +306,15 @@ pub fn Sequence.suggest_for_values(self, range: Range, limit: Size) -> List<Rang
 pub fn Sequence.suggest_for_total(self, range: Range) -> Range? {
   claim never panics
   claim (result is none) == (@total(range) is not none)
-  claim if result is some(suggestion) { @total(suggestion) is none }
+  claim if result is some(suggestion) {
+    @total(suggestion) is none and @is_settled_by(range, [suggestion])
+  }
+
+  claim if result is some(suggestion) {
+    every other: Range {
+      if @is_settled_by(range, [other]) { not is_preferred(other, suggestion) }
+    }
+  }
 
   if @total(range) is not none { return none }
 
@@ -314,11 +322,15 @@ pub fn Sequence.suggest_for_total(self, range: Range) -> Range? {
   ends = (@groups.members(range.start) + @groups.members(range.end)).sorted()
   var best = range
   for at in 1..ends.size {
+    invariant is_bridge(@groups, range, best) and beats_neighbors(@groups, ends[..at], best)
+
     candidate = Range { start: ends[at - 1], end: ends[at] }
     is_better = (candidate.size(), candidate.start) < (best.size(), best.start)
     if is_better and @total(candidate) is none { best = candidate }
   }
 
+  proof bridge_settles(self, range, best)
+  proof no_bridge_is_preferred(self, range, ends, best)
   best
 }
 
@@ -348,6 +360,24 @@ pub spec fn Sequence.ids_given(self) -> Int { @last_id }
 // Whether some entries agree with every report that's held.
 pub spec fn Sequence.allows(self, entries: Entries) -> Bool {
   every _, report in @network.reports { entries.agree_with(report) }
+}
+
+// Whether measuring some ranges would leave only one possible total for another, whatever they
+// read.
+pub spec fn Sequence.is_settled_by(self, range: Range, measured: [Range]) -> Bool {
+  every a: Entries {
+    every b: Entries {
+      if @allows(a) and @allows(b) and a.reads_like(b, measured) {
+        a.total(range) == b.total(range)
+      }
+    }
+  }
+}
+
+// Whether one measurement is shorter than another, or as short and earlier.
+pub spec fn is_preferred(a: Range, b: Range) -> Bool {
+  spec (a_size, b_size) = (a.end - a.start, b.end - b.start)
+  a_size < b_size or (a_size == b_size and a.start < b.start)
 }
 
 // Whether a range has entries and a known total, and can't be cut into two known ranges.

@@ -1,0 +1,101 @@
+// Why suggestions settle what was asked, and waste no measurement.
+part of totals
+
+// Any two sets of entries that the reports allow have the same total between boundaries of a group.
+proof fn group_moves_as_one(sequence: Sequence, a: Entries, b: Entries, x: Int, y: Int) {
+  require Int.min_value() <= x <= Int.max_value(), Int.min_value() <= y <= Int.max_value()
+  require sequence.allows(a), sequence.allows(b), sequence.groups.are_together(x, y)
+  claim a.running_total(y) - a.running_total(x) == b.running_total(y) - b.running_total(x)
+
+  levels_are_forced(sequence, a, Range { start: min(x, y), end: max(x, y) })
+  levels_are_forced(sequence, b, Range { start: min(x, y), end: max(x, y) })
+}
+
+// Whether a measurement joins the groups of a range's two ends.
+spec fn is_bridge(groups: Groups, range: Range, measured: Range) -> Bool {
+  (groups.are_together(measured.start, range.start)
+      and groups.are_together(measured.end, range.end))
+    or (groups.are_together(measured.start, range.end)
+      and groups.are_together(measured.end, range.start))
+}
+
+proof fn bridge_settles(sequence: Sequence, range: Range, bridge: Range) {
+  require is_bridge(sequence.groups, range, bridge)
+  claim sequence.is_settled_by(range, [bridge])
+
+  prove every a: Entries {
+    every b: Entries {
+      if sequence.allows(a) and sequence.allows(b) and a.total(bridge) == b.total(bridge) {
+        a.total(range) == b.total(range)
+      }
+    }
+  } by {
+    spec is_forward = sequence.groups.are_together(bridge.start, range.start)
+      and sequence.groups.are_together(bridge.end, range.end)
+    group_moves_as_one(
+      sequence,
+      a,
+      b,
+      bridge.start,
+      if is_forward { range.start } else { range.end },
+    )
+    group_moves_as_one(sequence, a, b, bridge.end, if is_forward { range.end } else { range.start })
+  }
+}
+
+// Lifting the group of either end changes the range's total, so the measurement has to notice both.
+proof fn only_a_bridge_settles(sequence: Sequence, range: Range, measured: Range) {
+  require not sequence.groups.are_together(range.start, range.end)
+  require sequence.is_settled_by(range, [measured])
+  claim is_bridge(sequence.groups, range, measured)
+
+  spec level = example(sequence, range.start, 0)
+  spec start_lifted = example(sequence, range.start, 1)
+  spec end_lifted = example(sequence, range.end, 1)
+  prove level.total(range) != start_lifted.total(range)
+    and level.total(range) != end_lifted.total(range)
+  prove not level.reads_like(start_lifted, [measured])
+    and not level.reads_like(end_lifted, [measured])
+}
+
+// Whether no two neighbors in different groups would make a better measurement.
+spec fn beats_neighbors(groups: Groups, ends: [Int], best: Range) -> Bool {
+  every at in 1..ends.size {
+    spec (start, end) = (ends[at - 1], ends[at])
+    if Int.min_value() <= start <= end <= Int.max_value() and not groups.are_together(start, end) {
+      not is_preferred(Range { start, end }, best)
+    }
+  }
+}
+
+// Between two boundaries in different groups, there are two such neighbors.
+proof fn beats_wider(groups: Groups, ends: List<Int>, best: Range, low: Int, high: Int) {
+  require ends.is_sorted(), beats_neighbors(groups, ends, best), 0 <= low <= high < ends.size
+  require ends[low] <= ends[high], not groups.are_together(ends[low], ends[high])
+  decreases high - low
+  claim not is_preferred(Range { start: ends[low], end: ends[high] }, best)
+
+  if groups.are_together(ends[high - 1], ends[high]) {
+    beats_wider(groups, ends, best, low, high - 1)
+  }
+}
+
+proof fn no_bridge_is_preferred(sequence: Sequence, range: Range, ends: List<Int>, best: Range) {
+  spec groups = sequence.groups
+
+  require not groups.are_together(range.start, range.end)
+  require ends.is_sorted(), beats_neighbors(groups, ends, best)
+  require every boundary: Int {
+    if groups.are_together(boundary, range.start) or groups.are_together(boundary, range.end) {
+      ends.has(boundary)
+    }
+  }
+
+  claim every other: Range {
+    if sequence.is_settled_by(range, [other]) { not is_preferred(other, best) }
+  } by {
+    only_a_bridge_settles(sequence, range, other)
+    prove ends.has(other.start) and ends.has(other.end)
+    beats_wider(groups, ends, best, ends.find(other.start) else 0, ends.find(other.end) else 0)
+  }
+}
