@@ -18,6 +18,10 @@ pub spec fn Entries.agree_with(self, report: Report) -> Bool {
   @total(report.range) == report.total
 }
 
+pub spec fn Entries.reads(self, ranges: [Range], totals: [Int]) -> Bool {
+  ranges.size == totals.size and every at, range in ranges { @total(range) == totals[at] }
+}
+
 pub spec fn Entries.reads_like(self, other: Entries, ranges: [Range]) -> Bool {
   every range in ranges { @total(range) == other.total(range) }
 }

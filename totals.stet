@@ -271,6 +271,8 @@ pub fn Sequence.suggest_for_values(self, range: Range, limit: Size) -> List<Rang
     range.start <= suggestion.start and suggestion.end <= range.end and @total(suggestion) is none
   }
 
+  claim @leaves_open(result)
+
   // It only has nothing to suggest if every entry is known.
   claim if result.is_empty() and limit > 0 {
     every index in range.start..range.end { @value(index) is not none }
@@ -283,6 +285,11 @@ pub fn Sequence.suggest_for_values(self, range: Range, limit: Size) -> List<Rang
       range.start <= suggestion.start
         and suggestion.end <= range.end
         and not @groups.are_together(suggestion.start, suggestion.end)
+    }
+
+    invariant each_reaches_a_new_group(@groups, suggestions)
+    invariant every suggestion in suggestions {
+      seen.has(@groups.group(suggestion.start)) and seen.has(@groups.group(suggestion.end))
     }
 
     invariant if suggestions.is_empty() {
@@ -298,6 +305,7 @@ pub fn Sequence.suggest_for_values(self, range: Range, limit: Size) -> List<Rang
     }
   }
 
+  proof any_totals_fit(self, suggestions)
   suggestions
 }
 
@@ -374,6 +382,15 @@ pub spec fn Sequence.is_settled_by(self, range: Range, measured: [Range]) -> Boo
   }
 }
 
+// Whether some ranges could have any totals at all, so that none says anything about the others.
+pub spec fn Sequence.leaves_open(self, ranges: [Range]) -> Bool {
+  every totals: List<Int> {
+    if totals.size == ranges.size {
+      any entries: Entries { @allows(entries) and entries.reads(ranges, totals) }
+    }
+  }
+}
+
 // Whether one measurement is shorter than another, or as short and earlier.
 pub spec fn is_preferred(a: Range, b: Range) -> Bool {
   spec (a_size, b_size) = (a.end - a.start, b.end - b.start)
@@ -410,7 +427,7 @@ pub spec fn Sequence.is_explained_by(self, range: Range, explanation: Explanatio
 pub proof fn Sequence.is_consistent(self) {
   claim any entries: Entries { @allows(entries) }
 
-  prove @allows(example(self, 0, 0))
+  prove @allows(example(self, []))
 }
 
 // Two sequences that hold the same reports give the same totals, however each came to hold them.

@@ -49,9 +49,10 @@ proof fn only_a_bridge_settles(sequence: Sequence, range: Range, measured: Range
   require sequence.is_settled_by(range, [measured])
   claim is_bridge(sequence.groups, range, measured)
 
-  spec level = example(sequence, range.start, 0)
-  spec start_lifted = example(sequence, range.start, 1)
-  spec end_lifted = example(sequence, range.end, 1)
+  spec level = example(sequence, [])
+  spec start_lifted =
+    example(sequence, [Lift { group: sequence.groups.group(range.start), amount: 1 }])
+  spec end_lifted = example(sequence, [Lift { group: sequence.groups.group(range.end), amount: 1 }])
   prove level.total(range) != start_lifted.total(range)
     and level.total(range) != end_lifted.total(range)
   prove not level.reads_like(start_lifted, [measured])
@@ -97,5 +98,43 @@ proof fn no_bridge_is_preferred(sequence: Sequence, range: Range, ends: List<Int
     only_a_bridge_settles(sequence, range, other)
     prove ends.has(other.start) and ends.has(other.end)
     beats_wider(groups, ends, best, ends.find(other.start) else 0, ends.find(other.end) else 0)
+  }
+}
+
+// Whether each range ends in a group that neither its start nor any earlier range has touched.
+spec fn each_reaches_a_new_group(groups: Groups, ranges: [Range]) -> Bool {
+  every at, range in ranges {
+    not groups.are_together(range.start, range.end) and every before in 0..at {
+      not groups.are_together(ranges[before].start, range.end)
+        and not groups.are_together(ranges[before].end, range.end)
+    }
+  }
+}
+
+// Gives each range its total by lifting the group at its end, which leaves the earlier ones alone.
+spec fn lifts_for(groups: Groups, ranges: [Range], totals: [Int]) -> [Lift] {
+  require each_reaches_a_new_group(groups, ranges), ranges.size <= totals.size
+  claim every at, range in ranges {
+    lifted(groups, result, range.end) - lifted(groups, result, range.start) == totals[at]
+  }
+
+  last = ranges.last() else return []
+  lifts = lifts_for(groups, ranges[..ranges.size - 1], totals)
+  amount =
+    totals[ranges.size - 1] - lifted(groups, lifts, last.end) + lifted(groups, lifts, last.start)
+  lifts + [Lift { group: groups.group(last.end), amount }]
+}
+
+proof fn any_totals_fit(sequence: Sequence, ranges: [Range]) {
+  require each_reaches_a_new_group(sequence.groups, ranges)
+  claim sequence.leaves_open(ranges)
+
+  prove every totals: List<Int> {
+    if totals.size == ranges.size {
+      any entries: Entries { sequence.allows(entries) and entries.reads(ranges, totals) }
+    }
+  } by {
+    spec entries = example(sequence, lifts_for(sequence.groups, ranges, totals))
+    prove sequence.allows(entries) and entries.reads(ranges, totals)
   }
 }

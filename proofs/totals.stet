@@ -152,54 +152,55 @@ proof fn levels_are_forced(sequence: Sequence, entries: Entries, range: Range) {
   prove sequence.network.is_closed(alike)
 }
 
-// A boundary's level, once the group of another one has been lifted.
-spec fn lifted(groups: Groups, member: Int, lift: Int, boundary: Int) -> Int {
-  require Int.min_value() <= member <= Int.max_value(),
-    Int.min_value() <= boundary <= Int.max_value()
+// Raising all of a group's running totals by the same amount changes no total that's known.
+spec data Lift { group: Group, amount: Int }
 
-  groups.level(boundary) + if groups.are_together(boundary, member) { lift } else { 0 }
+// A boundary's level, once some groups have been lifted.
+spec fn lifted(groups: Groups, lifts: [Lift], boundary: Int) -> Int {
+  require Int.min_value() <= boundary <= Int.max_value()
+
+  spec group = groups.group(boundary)
+  groups.level(boundary) + lifts.sum(lift => if lift.group == group { lift.amount } else { 0 })
 }
 
 // The entries before a boundary, if the running totals are the lifted levels.
-spec fn values_before(groups: Groups, member: Int, lift: Int, end: Int) -> [Int] {
-  require Int.min_value() <= member <= Int.max_value(), Int.min_value() <= end <= Int.max_value()
+spec fn values_before(groups: Groups, lifts: [Lift], end: Int) -> [Int] {
+  require Int.min_value() <= end <= Int.max_value()
   decreases end - Int.min_value()
   claim result.size == end - Int.min_value()
   claim every boundary in Int.min_value()..=end {
     result[..boundary - Int.min_value()].sum()
-      == lifted(groups, member, lift, boundary) - lifted(groups, member, lift, Int.min_value())
+      == lifted(groups, lifts, boundary) - lifted(groups, lifts, Int.min_value())
   }
 
   if end == Int.min_value() { return [] }
-  values_before(groups, member, lift, end - 1)
-    + [lifted(groups, member, lift, end) - lifted(groups, member, lift, end - 1)]
+  values_before(groups, lifts, end - 1)
+    + [lifted(groups, lifts, end) - lifted(groups, lifts, end - 1)]
 }
 
-// Returns entries that agree with every report, however far one group is lifted.
-spec fn example(sequence: Sequence, member: Int, lift: Int) -> Entries {
+// Returns entries that agree with every report, however far the groups are lifted.
+spec fn example(sequence: Sequence, lifts: [Lift]) -> Entries {
   spec groups = sequence.groups
-
-  require Int.min_value() <= member <= Int.max_value()
 
   claim every boundary: Int {
     result.running_total(boundary)
-      == lifted(groups, member, lift, boundary) - lifted(groups, member, lift, Int.min_value())
+      == lifted(groups, lifts, boundary) - lifted(groups, lifts, Int.min_value())
   }
 
   claim sequence.allows(result)
 
-  Entries { values: values_before(sequence.groups, member, lift, Int.max_value()) }
+  Entries { values: values_before(sequence.groups, lifts, Int.max_value()) }
 }
 
 proof fn any_total_fits(sequence: Sequence, range: Range, total: Int) {
-  require not sequence.groups.are_together(range.start, range.end)
+  spec groups = sequence.groups
+
+  require not groups.are_together(range.start, range.end)
+
   claim any entries: Entries { sequence.allows(entries) and entries.total(range) == total }
 
-  spec entries = example(
-    sequence,
-    range.end,
-    total - sequence.groups.level(range.end) + sequence.groups.level(range.start),
-  )
+  spec amount = total - groups.level(range.end) + groups.level(range.start)
+  spec entries = example(sequence, [Lift { group: groups.group(range.end), amount }])
   prove sequence.allows(entries) and entries.total(range) == total
 }
 
