@@ -271,7 +271,16 @@ pub fn Sequence.suggest_for_values(self, range: Range, limit: Size) -> List<Rang
     range.start <= suggestion.start and suggestion.end <= range.end and @total(suggestion) is none
   }
 
+  claim every suggestion in result { suggestion.end == suggestion.start + 1 }
+  claim every at in 1..result.size { result[at - 1].start < result[at].start }
   claim @leaves_open(result)
+
+  // They settle every entry, or if they reach the limit, every entry up to the last of them.
+  claim every index in range.start..range.end {
+    if result.size < limit or (result.last() is some(last) and index < last.end) {
+      @is_settled_by(Range { start: index, end: index + 1 }, result)
+    }
+  }
 
   // It only has nothing to suggest if every entry is known.
   claim if result.is_empty() and limit > 0 {
@@ -287,6 +296,16 @@ pub fn Sequence.suggest_for_values(self, range: Range, limit: Size) -> List<Rang
         and not @groups.are_together(suggestion.start, suggestion.end)
     }
 
+    invariant every suggestion in suggestions {
+      suggestion.end == suggestion.start + 1 and suggestion.end <= index
+    }
+
+    invariant every at in 1..suggestions.size { suggestions[at - 1].start < suggestions[at].start }
+    invariant every group in seen {
+      any boundary in range.start..=index { @groups.group(boundary) == group }
+    }
+
+    invariant ties_back(@groups, suggestions, range.start, index)
     invariant each_reaches_a_new_group(@groups, suggestions)
     invariant every suggestion in suggestions {
       seen.has(@groups.group(suggestion.start)) and seen.has(@groups.group(suggestion.end))
@@ -306,6 +325,13 @@ pub fn Sequence.suggest_for_values(self, range: Range, limit: Size) -> List<Rang
   }
 
   proof any_totals_fit(self, suggestions)
+  spec settled_end = if suggestions.size < limit {
+    range.end
+  } else {
+    suggestions.last()?.end else range.start
+  }
+
+  proof tied_entries_are_settled(self, suggestions, Range { start: range.start, end: settled_end })
   suggestions
 }
 

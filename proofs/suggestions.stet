@@ -138,3 +138,64 @@ proof fn any_totals_fit(sequence: Sequence, ranges: [Range]) {
     prove sequence.allows(entries) and entries.reads(ranges, totals)
   }
 }
+
+// Whether each boundary after the start is tied to an earlier one, by a measurement or by its
+// group.
+spec fn ties_back(groups: Groups, measured: [Range], start: Int, end: Int) -> Bool {
+  require Int.min_value() <= start, end <= Int.max_value()
+
+  every index in start..end {
+    measured.has(Range { start: index, end: index + 1 })
+      or any earlier in start..=index { groups.are_together(earlier, index + 1) }
+  }
+}
+
+proof fn tied_boundaries_move_as_one(
+  sequence: Sequence,
+  measured: [Range],
+  a: Entries,
+  b: Entries,
+  start: Int,
+  end: Int,
+) {
+  require Int.min_value() <= start <= end <= Int.max_value(),
+    ties_back(sequence.groups, measured, start, end)
+  require sequence.allows(a), sequence.allows(b), a.reads_like(b, measured)
+  decreases end - start
+  claim a.running_total(end) - a.running_total(start)
+    == b.running_total(end) - b.running_total(start)
+
+  if start == end { return }
+  if measured.has(Range { start: end - 1, end }) {
+    tied_boundaries_move_as_one(sequence, measured, a, b, start, end - 1)
+  } else {
+    prove every earlier in start..end {
+      if sequence.groups.are_together(earlier, end) {
+        a.running_total(end) - a.running_total(start)
+          == b.running_total(end) - b.running_total(start)
+      }
+    } by {
+      tied_boundaries_move_as_one(sequence, measured, a, b, start, earlier)
+      group_moves_as_one(sequence, a, b, earlier, end)
+    }
+  }
+}
+
+proof fn tied_entries_are_settled(sequence: Sequence, measured: [Range], range: Range) {
+  require ties_back(sequence.groups, measured, range.start, range.end)
+  claim every index in range.start..range.end {
+    sequence.is_settled_by(Range { start: index, end: index + 1 }, measured)
+  } by {
+    spec entry = Range { start: index, end: index + 1 }
+    prove every a: Entries {
+      every b: Entries {
+        if sequence.allows(a) and sequence.allows(b) and a.reads_like(b, measured) {
+          a.total(entry) == b.total(entry)
+        }
+      }
+    } by {
+      tied_boundaries_move_as_one(sequence, measured, a, b, range.start, index)
+      tied_boundaries_move_as_one(sequence, measured, a, b, range.start, index + 1)
+    }
+  }
+}
