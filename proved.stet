@@ -1,6 +1,6 @@
 // Laws about several calls. Each is a function that makes those calls as a user would, and is only
 // here for its proof.
-import ./totals { Range, ReportId, Sequence }
+import ./totals { Entries, Range, ReportId, Sequence }
 
 pub type Change = add(Range, Int, Text) | withdraw(ReportId)
 
@@ -33,4 +33,88 @@ pub fn add_and_withdraw(edit sequence: Sequence, range: Range, total: Int, asked
   _ = sequence.withdraw(id)
   proof sequence.depends_only_on_reports(before, asked)
   sequence.total(asked) == answer
+}
+
+// Whatever the suggested measurement reads, it's accepted, and the total is then known.
+pub fn measure_for_total(edit sequence: Sequence, range: Range, reading: Int) -> Bool {
+  claim result
+
+  spec before = sequence
+  if sequence.suggest_for_total(range) is some(suggestion) {
+    _ = sequence.add(suggestion, reading, "") catch _ { return false }
+    proof settled_total_is_known(before, sequence, [suggestion], [reading], range)
+  }
+
+  sequence.total(range) is not none
+}
+
+// Whatever the suggested measurements read, each is still unknown when its turn comes, and is
+// accepted. Unless the limit cut the list short, every entry is then known.
+pub fn measure_for_values(
+  edit sequence: Sequence,
+  range: Range,
+  readings: List<Int>,
+  index: Int,
+) -> Bool {
+  require range.start <= index < range.end
+  claim result
+
+  spec before = sequence
+  suggestions = sequence.suggest_for_values(range, limit: readings.size)
+  for at, suggestion in suggestions {
+    invariant has_measured(before, sequence, suggestions[..at], readings[..at])
+
+    proof next_is_unknown(before, sequence, suggestions, readings[..suggestions.size], at)
+    if sequence.total(suggestion) is not none { return false }
+    _ = sequence.add(suggestion, readings[at], "") catch _ { return false }
+  }
+
+  if suggestions.size == readings.size { return true }
+  proof settled_total_is_known(before, sequence, suggestions, readings[..suggestions.size], Range {
+    start: index,
+    end: index + 1,
+  })
+
+  sequence.value(index) is not none
+}
+
+// Whether a sequence knows what it did before, and these readings, and nothing more.
+spec fn has_measured(before: Sequence, after: Sequence, ranges: [Range], readings: [Int]) -> Bool {
+  every entries: Entries {
+    after.allows(entries) == (before.allows(entries) and entries.reads(ranges, readings))
+  }
+}
+
+proof fn settled_total_is_known(
+  before: Sequence,
+  after: Sequence,
+  ranges: [Range],
+  readings: [Int],
+  range: Range,
+) {
+  require has_measured(before, after, ranges, readings), before.is_settled_by(range, ranges)
+  claim after.total(range) is not none
+
+  prove if after.total(range) is none {
+    (any entries: Entries { after.allows(entries) and entries.total(range) == 0 })
+      and any entries: Entries { after.allows(entries) and entries.total(range) == 1 }
+  }
+}
+
+proof fn next_is_unknown(
+  before: Sequence,
+  after: Sequence,
+  ranges: [Range],
+  readings: List<Int>,
+  at: Int,
+) {
+  require 0 <= at < ranges.size, readings.size == ranges.size, before.leaves_open(ranges)
+  require has_measured(before, after, ranges[..at], readings[..at])
+  claim after.total(ranges[at]) is none
+
+  spec (low, high) = (readings.with_item_at(at, 0), readings.with_item_at(at, 1))
+  prove any entries: Entries { before.allows(entries) and entries.reads(ranges, low) }
+  prove any entries: Entries { before.allows(entries) and entries.reads(ranges, high) }
+  prove any entries: Entries { after.allows(entries) and entries.total(ranges[at]) == 0 }
+  prove any entries: Entries { after.allows(entries) and entries.total(ranges[at]) == 1 }
 }

@@ -91,6 +91,12 @@ pub fn Sequence.add(edit self, range: Range, total: Int, source: Str) -> ReportI
     every other: ReportId { other == result or @report(other) == before.report(other) }
   }
 
+  claim if succeeds {
+    every entries: Entries {
+      @allows(entries) == (before.allows(entries) and entries.total(range) == total)
+    }
+  }
+
   match @total(range) {
     some(known) => if known != total {
       fail Conflict { source, refused_total: total, implied: @explain_known(range) }
