@@ -124,14 +124,14 @@ pub fn Network.route(self, from: Int, to: Int) -> Route {
     invariant @is_trail(forward.reached, from) and @is_trail(backward.reached, to)
     invariant @is_joined(forward.reached, from) and @is_joined(backward.reached, to)
     invariant @has_frontier(forward) and @has_frontier(backward)
+
+    // The two halves haven't met yet.
     invariant are_apart(forward.reached, backward.reached)
     invariant @has_depths(forward) and @has_depths(backward)
     invariant @is_breadth_first(forward) and @is_breadth_first(backward)
-    invariant forward.rounds <= forward.finished_count()
-      and backward.rounds <= backward.finished_count()
 
     proof @finished_search_is_closed(forward)
-    proof @finished_search_is_closed(backward)
+    proof @finished_search_is_closed(backward)  // Either half may be the one that runs out.
     if forward.frontier.is_empty() { return :island(forward.reached) }
     if backward.frontier.is_empty() { return :island(backward.reached) }
 
@@ -188,10 +188,6 @@ fn Network.advance(self, edit search: Search, other_half: Reached) -> Int? {
   var next_frontier = List<Int>()
   for at, boundary in search.frontier {
     invariant is_a_round_on(before, search)
-    invariant @has_depths(search)
-      and search.reached.size == before.reached.size + next_frontier.size
-    invariant every next in search.frontier { search.depth(next) < search.rounds }
-    invariant @is_trail(search.reached, search.origin) and @is_joined(search.reached, search.origin)
     invariant every next in next_frontier {
       search.reached.has(next) and not before.reached.has(next)
     }
@@ -204,17 +200,11 @@ fn Network.advance(self, edit search: Search, other_half: Reached) -> Int? {
 
     links = @links.get(boundary) else continue
     for id, neighbor in links {
-      invariant is_a_round_on(before, search)
       invariant @has_depths(search)
         and search.reached.size == before.reached.size + next_frontier.size
-      invariant every next in search.frontier { search.depth(next) < search.rounds }
       invariant @is_trail(search.reached, search.origin)
         and @is_joined(search.reached, search.origin)
-      invariant are_apart(search.reached, other_half)
       invariant every next in search.frontier { search.reached.has(next) }
-      invariant every next in next_frontier {
-        search.reached.has(next) and not before.reached.has(next)
-      }
 
       invariant every seen, _ in search.reached {
         search.frontier[at..].has(seen)

@@ -62,6 +62,7 @@ pub fn measure_for_values(
   spec before = sequence
   suggestions = sequence.suggest_for_values(range, limit: readings.size)
   for at, suggestion in suggestions {
+    // The sequence has learned the readings so far, and nothing else.
     invariant has_measured(before, sequence, suggestions[..at], readings[..at])
 
     proof next_is_unknown(before, sequence, suggestions, readings[..suggestions.size], at)
@@ -115,6 +116,4 @@ proof fn next_is_unknown(
   spec (low, high) = (readings.with_item_at(at, 0), readings.with_item_at(at, 1))
   prove any entries: Entries { before.allows(entries) and entries.reads(ranges, low) }
   prove any entries: Entries { before.allows(entries) and entries.reads(ranges, high) }
-  prove any entries: Entries { after.allows(entries) and entries.total(ranges[at]) == 0 }
-  prove any entries: Entries { after.allows(entries) and entries.total(ranges[at]) == 1 }
 }

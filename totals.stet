@@ -471,5 +471,5 @@ pub proof fn Sequence.depends_only_on_reports(self, other: Sequence, range: Rang
 
   @is_consistent()
   groups_decide_total(self, range)
-  groups_decide_total(other, range)
+  groups_decide_total(other, range)  // The same entries decide the other's total.
 }

@@ -28,11 +28,6 @@ proof fn Network.round_is_breadth_first(self, before: Search, after: Search) {
   require @is_breadth_first(before), before.reached.has(before.origin), is_a_round_on(before, after)
   require every boundary, _ in before.reached { @is_explored(after.reached, boundary) }
   claim @is_breadth_first(after)
-
-  prove every id, report in @reports {
-    link(@links, report.range.start, id) == report.range.end
-      and link(@links, report.range.end, id) == report.range.start
-  }
 }
 
 proof fn Network.chain_limits_distance(self, search: Search, steps: [Step], from: Int, to: Int) {

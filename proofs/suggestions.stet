@@ -39,6 +39,8 @@ proof fn bridge_settles(sequence: Sequence, range: Range, bridge: Range) {
       bridge.start,
       if is_forward { range.start } else { range.end },
     )
+
+    // The bridge's other end is tied to the range's other end.
     group_moves_as_one(sequence, a, b, bridge.end, if is_forward { range.end } else { range.start })
   }
 }
