@@ -301,6 +301,7 @@ pub spec fn keys_of<V>(map: Map<Int, V>) -> SpecSet<Int> {
 }
 
 spec fn set_of(keys: [Int]) -> SpecSet<Int> {
+  require every key in keys { Int.min_value() <= key <= Int.max_value() }
   claim every key: Int { result.has(key) == keys.has(key) }
 
   last = keys.last() else return SpecSet<Int>()

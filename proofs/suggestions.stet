@@ -61,6 +61,12 @@ proof fn only_a_bridge_settles(sequence: Sequence, range: Range, measured: Range
     and not level.reads_like(end_lifted, [measured])
 }
 
+spec fn is_in_order(ends: [Int]) -> Bool {
+  every later in 0..ends.size {
+    every earlier in 0..later { ends[earlier] <= ends[later] }
+  }
+}
+
 // Whether no two neighbors in different groups would make a better measurement.
 spec fn beats_neighbors(groups: Groups, ends: [Int], best: Range) -> Bool {
   every at in 1..ends.size {
@@ -72,9 +78,10 @@ spec fn beats_neighbors(groups: Groups, ends: [Int], best: Range) -> Bool {
 }
 
 // Between two boundaries in different groups, there are two such neighbors.
-proof fn beats_wider(groups: Groups, ends: List<Int>, best: Range, low: Int, high: Int) {
-  require ends.is_sorted(), beats_neighbors(groups, ends, best), 0 <= low <= high < ends.size
-  require ends[low] <= ends[high], not groups.are_together(ends[low], ends[high])
+proof fn beats_wider(groups: Groups, ends: [Int], best: Range, low: Int, high: Int) {
+  require is_in_order(ends), beats_neighbors(groups, ends, best), 0 <= low <= high < ends.size
+  require every end in ends { Int.min_value() <= end <= Int.max_value() }
+  require not groups.are_together(ends[low], ends[high])
   decreases high - low
   claim not is_preferred(Range { start: ends[low], end: ends[high] }, best)
 
@@ -83,11 +90,12 @@ proof fn beats_wider(groups: Groups, ends: List<Int>, best: Range, low: Int, hig
   }
 }
 
-proof fn no_bridge_is_preferred(sequence: Sequence, range: Range, ends: List<Int>, best: Range) {
+proof fn no_bridge_is_preferred(sequence: Sequence, range: Range, ends: [Int], best: Range) {
   spec groups = sequence.groups
 
   require not groups.are_together(range.start, range.end)
-  require ends.is_sorted(), beats_neighbors(groups, ends, best)
+  require every end in ends { Int.min_value() <= end <= Int.max_value() }
+  require is_in_order(ends), beats_neighbors(groups, ends, best)
   require every boundary: Int {
     if groups.are_together(boundary, range.start) or groups.are_together(boundary, range.end) {
       ends.has(boundary)

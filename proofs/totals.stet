@@ -125,6 +125,7 @@ proof fn chains_stay_in_groups(sequence: Sequence, range: Range) {
 }
 
 proof fn chain_gives_levels(sequence: Sequence, steps: [Step], from: Int, to: Int) {
+  require Int.min_value() <= from <= Int.max_value(), Int.min_value() <= to <= Int.max_value()
   require is_chain(steps, from, to), sequence.network.holds_all(steps)
   claim sequence.groups.are_together(from, to)
   claim steps.sum(step => step.amount()) == sequence.groups.level(to) - sequence.groups.level(from)
