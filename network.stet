@@ -43,6 +43,7 @@ type Search {
 }
   claim @cost <= @reached.size * max_size
 
+// No Map or List is larger than this.
 const max_size = 1 << 56
 
 pub fn Network.new() -> Network {
@@ -117,9 +118,11 @@ pub fn Network.route(self, from: Int, to: Int) -> Route {
   if from == to { return :chain([]) }
 
   var forward = @search_from(from), backward = @search_from(to)
-  loop {
-    // Each round finishes with at least one more boundary, and a Map's size is limited.
-    decreases 2 * max_size - forward.finished_count() - backward.finished_count()
+
+  // Each round finishes with at least one more boundary, so the limit is never reached. It's there
+  // because an importer's `must terminate` doesn't use this package's claims.
+  for round in 0..2 * max_size + 1 {
+    invariant round == forward.rounds + backward.rounds
     invariant forward.origin == from and backward.origin == to
     invariant @is_trail(forward.reached, from) and @is_trail(backward.reached, to)
     invariant @is_joined(forward.reached, from) and @is_joined(backward.reached, to)
@@ -128,6 +131,8 @@ pub fn Network.route(self, from: Int, to: Int) -> Route {
     // The two halves haven't met yet.
     invariant are_apart(forward.reached, backward.reached)
     invariant @has_depths(forward) and @has_depths(backward)
+    invariant forward.rounds <= forward.finished_count()
+      and backward.rounds <= backward.finished_count()
     invariant @is_breadth_first(forward) and @is_breadth_first(backward)
 
     proof @finished_search_is_closed(forward)
@@ -146,6 +151,8 @@ pub fn Network.route(self, from: Int, to: Int) -> Route {
       return :chain(turned_around(@chain_back(forward, middle)) + @chain_back(backward, middle))
     }
   }
+
+  never
 }
 
 fn Network.search_from(self, origin: Int) -> Search {
@@ -171,6 +178,7 @@ fn Network.advance(self, edit search: Search, other_half: Reached) -> Int? {
   proved require @is_breadth_first(search)
   claim search.origin == old search.origin and @is_trail(search.reached, search.origin)
   claim @has_depths(search) and search.rounds == old search.rounds + 1
+  claim search.reached.size >= old search.reached.size
   claim if result is none {
     search.finished_count() == old search.reached.size and @is_breadth_first(search)
   }
@@ -235,16 +243,18 @@ fn Network.advance(self, edit search: Search, other_half: Reached) -> Int? {
 // Returns the chain from a boundary that a search has reached back to where that search began.
 fn Network.chain_back(self, search: Search, from: Int) -> List<Step> {
   proved require @is_trail(search.reached, search.origin) and search.reached.has(from)
-  proved require @has_depths(search)
+  proved require @has_depths(search) and search.rounds <= search.reached.size
   claim is_chain(result, from, search.origin) and @holds_all(result)
   claim result.size <= search.depth(from)
 
   var steps = List<Step>(), at = from
-  while search.reached[at] is some(id) {
-    decreases search.depth(at)
-    invariant steps.size + search.depth(at) <= search.depth(from)
+
+  // A trail visits each boundary at most once.
+  for count in 0..search.reached.size {
+    invariant steps.size == count and steps.size + search.depth(at) <= search.depth(from)
     invariant search.reached.has(at) and is_chain(steps, from, at) and @holds_all(steps)
 
+    id = search.reached[at] else break
     report = @reports[id]
     step = Step { sign: if report.range.start == at { :plus } else { :minus }, report }
     at = step.to()

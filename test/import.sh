@@ -18,6 +18,7 @@ cd user
 stet add "$package" local/totals
 {
   echo "must only panic explicitly"
+  echo "must terminate"
   readme_block stet
 } > src/main.stet
 
