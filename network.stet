@@ -123,14 +123,14 @@ pub fn Network.route(self, from: Int, to: Int) -> Route {
   // because an importer's `must terminate` doesn't use this package's claims.
   for round in 0..2 * max_size + 1 {
     invariant round == forward.rounds + backward.rounds
-    invariant forward.origin == from and backward.origin == to
+
+    // Each half can find its way back to where it began.
     invariant @is_trail(forward.reached, from) and @is_trail(backward.reached, to)
     invariant @is_joined(forward.reached, from) and @is_joined(backward.reached, to)
     invariant @has_frontier(forward) and @has_frontier(backward)
 
     // The two halves haven't met yet.
     invariant are_apart(forward.reached, backward.reached)
-    invariant @has_depths(forward) and @has_depths(backward)
     invariant forward.rounds <= forward.finished_count()
       and backward.rounds <= backward.finished_count()
     invariant @is_breadth_first(forward) and @is_breadth_first(backward)
@@ -220,9 +220,6 @@ fn Network.advance(self, edit search: Search, other_half: Reached) -> Int? {
           or @is_explored(search.reached, seen)
       }
 
-      invariant every done, other in links { _rest.has(done) or search.reached.has(other) }
-
-      prove link(@links, boundary, id) == neighbor
       prove other_end(@reports, neighbor, id) == boundary
       if search.reached.has(neighbor) { continue }
       search.reached[neighbor] = id

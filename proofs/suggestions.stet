@@ -106,7 +106,6 @@ proof fn no_bridge_is_preferred(sequence: Sequence, range: Range, ends: [Int], b
     if sequence.is_settled_by(range, [other]) { not is_preferred(other, best) }
   } by {
     only_a_bridge_settles(sequence, range, other)
-    prove ends.has(other.start) and ends.has(other.end)
     beats_wider(groups, ends, best, ends.find(other.start) else 0, ends.find(other.end) else 0)
   }
 }
