@@ -144,3 +144,19 @@ test "withdrawing a report twice doesn't remove one that was added in between" {
   expect (first.number, second.number) == (1, 2)
   expect days.withdraw(first) is none and days.total(Range(0, 3)) == 10
 }
+
+test "the largest totals don't wear a sequence out" {
+  high = Int.max_value()
+  var days = Sequence()
+  ids = List.filled_by(1000, day => days.add(Range(day, day + 1), high, "meter"))
+
+  // Each correction moves one half of the days against the other.
+  var middle = ids[500]
+  for round in 0..100 {
+    _ = days.withdraw(middle)
+    middle = days.add(Range(500, 501), if round % 2 == 0 { Int.min_value() } else { high }, "fix")
+  }
+
+  expect days.total(Range(0, 1000)) == 1000 * i128(high)
+  expect days.explain(Range(0, 1000))?.total == 1000 * i128(high)
+}
