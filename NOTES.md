@@ -12,6 +12,7 @@
 4. A report is only refused if it contradicts the others. I'm then shown a chain of reports that gives another total, and nothing changes.
 5. A withdrawn report no longer counts for anything, and the others stay as they were.
 6. Every measurement that's suggested tells me something new, even after I've taken the others in the same list.
+7. An id is never given again, so withdrawing a report twice can't remove another one.
 
 ## Other rules
 - A report that the others already imply is accepted and kept, so it still counts if they're withdrawn.

@@ -54,21 +54,45 @@ Memory depends on the number of reports, and not on how wide their ranges are. `
 With a million daily reports, adding them all took 0.5 s, explaining their whole total 0.3 s, and withdrawing them all in a random order 2.6 s. With a million random ranges as well, the peak was 650 MB, and a withdrawal took 0.4 ms on average. test/large.stet prints such times.
 
 ## What's proved
-These hold for every call that returns, after any additions and withdrawals.
+These hold after any additions and withdrawals, at any boundaries.
+
+**Totals**
 - A total or a value that's given is the same in every sequence that agrees with the reports.
 - If a total is unknown, then for any Int there's a sequence that agrees with the reports and has that total.
 - Some sequence always agrees with all the reports that are held.
-- Every known total has an explanation. It's a chain of held reports, which imply that total without any others.
+- Every known total has an explanation. It's a chain of held reports, which add up to that total with their signs, and imply it without any others. No such chain is shorter.
+
+**Adding and withdrawing**
 - A report is refused exactly when its range already has a different total. The conflict explains that total, and nothing changes.
 - Adding or withdrawing a report leaves the others as they were, and a withdrawn one is no longer held.
-- Every suggested range has an unknown total. There's a suggestion whenever what you asked about is unknown, unless the limit is 0.
-- Each total and value that's listed as known is right.
+- Totals depend only on the reports that are held now, so withdrawing a report undoes adding it.
+- Ids count up from 1, and none is given again. Withdrawing a report a second time removes nothing, whatever came in between.
+
+**Lists**
+- `reports` has exactly the reports that are held, `known_values` the entries that are known, and `known_totals` the known ranges that aren't empty and can't be cut into two known ones. Each list is in order and has no repeats, and its numbers are right.
+
+**Suggestions**
+- There's a suggestion exactly when what you asked about is unknown, unless the limit is 0.
+- The suggestion for a total settles it, whatever it reads. No shorter measurement would, and no earlier one of the same length.
+- The suggestions for values are single entries of the range, in order. They could read any Ints at all without contradicting the reports or each other, so each tells you something new even after all the others.
+- If there are fewer of them than the limit, they settle every entry of the range. Otherwise they settle every entry up to the last of them.
+
+**Finishing**
+- Every call ends. The only panic is the one in limits.stet, and only `add` and `withdraw` can reach it.
+
+proved.stet has the laws that take several calls, such as measuring what's suggested and then asking again.
+
+## Where the proofs stop
+- They suppose that memory doesn't run out.
+- That panic is a check at run time that a sequence's counters and stored running totals still fit their types. By an estimate, it takes 2^61 steps of work to fail. That it doesn't fail sooner is only tested.
+- `stet add` reports that call of `panic`, and one unproved guard. The guard is on a search's count of links, and the claims prove that it never fails.
+- A project that imports the package proves its claims about panics again when it's first released, which takes some 20 s.
 
 ## What's only tested
-Random histories are compared with Gaussian elimination, and test/large.stet runs up to 200,000 reports. Those and the examples cover the rest:
-- Calls finish, and don't panic. The arithmetic is checked for overflow as it runs.
-- Explanations are as short as possible.
-- Suggestions settle what was asked, with the fewest or the shortest measurements, and each in a list still adds information after the others.
-- The lists of reports, known totals and known values leave nothing out.
-- An id isn't used again after a withdrawal.
+Random histories are compared with Gaussian elimination. Each uses eight boundaries, which may be negative, far apart or at either end of the Ints. test/large.stet runs up to 200,000 reports, and test/import.sh tries the example above in a new project. Those and the examples cover the rest:
+- No smaller set of reports implies a total than its shortest chain.
+- No fewer measurements would settle a range's values, and a lower limit gives the start of the same list.
+- A sequence stores no boundaries once its last report is withdrawn.
 - The printed text of explanations and conflicts is right.
+
+The times and the memory under Speed were measured, and no test holds the code to them.
