@@ -18,6 +18,7 @@
 - A report that the others already imply is accepted and kept, so it still counts if they're withdrawn.
 - A refused report isn't kept. It has to be added again once the mistaken one has been withdrawn.
 - A source is only a label. It may be empty, and several reports may share it.
+- A label is kept as it was given. When a report, an explanation or a conflict is printed, each control character or direction mark in a label, such as a line break or a tab, shows as U+FFFD.
 - An empty range has a known total of 0, with a chain of no reports. A report that gives it any other total is refused.
 - Each sequence numbers its reports from 1, so an id only makes sense to the sequence that gave it.
 - If several measurements of the same length would settle a total, the earliest is suggested.

@@ -1,4 +1,5 @@
 // Ranges, the reports that give their totals, and the steps of a chain of reports.
+import printf { replace_control_chars }
 
 // The entries from start up to, but not including, end. The two numbers are boundaries: boundary n
 // lies just before entry n.
@@ -30,8 +31,9 @@ pub data ReportId { number: Int }
 
 pub data Report { id: ReportId, range: Range, total: Int, source: Text }
 
+// Always shows one line, so that a label can't pass for another step of a chain.
 pub Report is Shown {
-  fn text(self) -> Text { "{@range} = {@total} ({@source})" }
+  fn text(self) -> Text { "{@range} = {@total} ({replace_control_chars(@source)})" }
 }
 
 pub type Sign = plus | minus

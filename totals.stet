@@ -10,6 +10,7 @@ must terminate
 
 part proofs/suggestions, proofs/totals
 
+import printf { replace_control_chars }
 import ./entries as meaning { chain_implies_total }
 import ./groups { Group, Groups }
 import ./limits { worn_out }
@@ -44,7 +45,8 @@ pub data Conflict { source: Text, refused_total: Int, implied: Explanation }
 
 pub Conflict is Shown {
   fn text(self) -> Text {
-    "{@source} reports {@implied.range} = {@refused_total}, but it's already known that {@implied}"
+    source = replace_control_chars(@source)
+    "{source} reports {@implied.range} = {@refused_total}, but it's already known that {@implied}"
   }
 }
 
