@@ -46,3 +46,9 @@ test "a boundary is dropped with its last report" {
   _ = network.remove(ReportId { number: 3 })
   expect network.links.keys().sorted() == [1, 2]
 }
+
+test "removing every report leaves no links" (ends: List<(Int, Int)>) {
+  var network = network_of(ends.map(((a, b)) => (min(a, b), max(a, b))))
+  for id in network.reports.keys() { _ = network.remove(id) }
+  expect network.links.is_empty()
+}

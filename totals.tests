@@ -1,6 +1,10 @@
 test "withdrawing every report leaves nothing stored" (ends: List<(u8, u8)>) {
+  first = each(0, -128, Int.min_value(), Int.max_value() - 255)
   var sequence = Sequence()
-  for (a, b) in ends { _ = sequence.add(Range(min(a, b), max(a, b)), 0, "") }
+  for (a, b) in ends {
+    _ = sequence.add(Range(first + min(a, b), first + max(a, b)), 0, "")
+  }
+
   for report in sequence.reports() { _ = sequence.withdraw(report.id) }
   expect sequence.groups.marks.is_empty()
 }
