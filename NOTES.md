@@ -4,6 +4,8 @@
 - **Are the numbers whole?** The spec doesn't say. A report's total is an Int, so that contradictions are exact. Fractions have to be given in their smallest unit, such as watt-hours or cents.
 - **How long is the sequence?** The spec gives no length, so there's none, and any Int can begin or end a range.
 - **Which ranges should be suggested?** The spec only says that they add information. The caller names a range of interest, and asks either for what would settle each of its entries, or for what would settle its total.
+- **Do many corrections to a large sequence have to be fast?** The spec gives no sizes. A total takes constant time, but one correction may visit every report, so correcting each of 35,040 in turn takes over a minute (README.md, Speed). Keeping the groups as balanced trees could make a correction take about logarithmic time. A total would then take that long too, and much of the proof would have to be redone.
+- **Should an id from another sequence be refused?** An id is only a number, so giving the gas meter's id to the electricity meter's `withdraw` removes an unrelated report, with no error. To refuse it, each sequence would need a name from its caller, which its ids would carry.
 
 ## Rules that must always hold
 1. A total that I'm given is exact, and follows from the reports that come with it, whatever the entries' signs.

@@ -49,9 +49,18 @@ demo/main.stet is a longer example.
 | `report(id)`, `reports()` | Return one report, or all of them in the order they were added. |
 
 ## Speed
-Memory depends on the number of reports, and not on how wide their ranges are. `total` and `value` take constant time. `explain`, `withdraw` and a refusal search the reports around their range, which at worst is all of them. `suggest_for_total` and the three lists of what's held or known look at every report's boundaries.
+Memory depends on the number of reports, and not on how wide their ranges are. `total` and `value` take constant time. `explain`, `withdraw` and a refusal search the reports around their range, which at worst is all of them. An `add` that joins two sets of linked reports visits all of the smaller set. `suggest_for_total` and the three lists of what's held or known look at every report's boundaries.
 
 With a million daily reports, adding them all took 0.5 s, explaining their whole total 0.3 s, and withdrawing them all in a random order 2.6 s. With a million random ranges as well, the peak was 650 MB, and a withdrawal took 0.4 ms on average. test/large.stet prints such times.
+
+Repeating a worst case for every report takes quadratic time. These were measured with ten years of days (3,650) and a year of quarter hours (35,040):
+
+| Job | 3,650 | 35,040 |
+|-|-|-|
+| Withdraw and replace each report in turn, when they lie end to end and none overlap | 0.8 s | 83 s |
+| Withdraw one of two series of meter readings, which count from different starts | 0.2 s | 26 s |
+
+To replace many reports, withdraw them all before you add the new ones. The larger size of the first job then takes 0.03 s.
 
 ## What's proved
 These hold after any additions and withdrawals, at any boundaries.
@@ -84,7 +93,8 @@ proved.stet has the laws that take several calls, such as measuring what's sugge
 
 ## Where the proofs stop
 - They suppose that memory doesn't run out.
-- That panic is a check at run time that a sequence's counters and stored running totals still fit their types. By an estimate, it takes 2^61 steps of work to fail. That it doesn't fail sooner is only tested.
+- Your own code panics if it passes a negative limit, or writes a backward range as `Range { start, end }`. For a range from input, call `Range(start, end)`, which fails instead.
+- That panic is a check at run time that a sequence's counters and stored running totals still fit their types. By an estimate, it takes 2^61 steps of work to fail. That it doesn't fail sooner is only tested, with up to 200,000 reports.
 - `stet add` reports that call of `panic`, and one unproved guard. The guard is on a search's count of links, and the claims prove that it never fails.
 - A project that imports the package proves its claims about panics again when it's first released, which takes some 20 s.
 
@@ -93,6 +103,6 @@ Random histories are compared with Gaussian elimination. Each uses eight boundar
 - No smaller set of reports implies a total than its shortest chain.
 - No fewer measurements would settle a range's values, and a lower limit gives the start of the same list.
 - A sequence stores no boundaries once its last report is withdrawn.
-- The printed text of explanations and conflicts is right.
+- The printed text of explanations and conflicts is right, and has one line for each step, whatever is in the labels.
 
 The times and the memory under Speed were measured, and no test holds the code to them.
