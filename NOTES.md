@@ -1,11 +1,7 @@
 # Notes
 
 ## Open questions about the spec
-- **Are the numbers whole?** The spec doesn't say. A report's total is an Int, so that contradictions are exact. Fractions have to be given in their smallest unit, such as watt-hours or cents.
-- **How long is the sequence?** The spec gives no length, so there's none, and any Int can begin or end a range.
-- **Which ranges should be suggested?** The spec only says that they add information. The caller names a range of interest, and asks either for what would settle each of its entries, or for what would settle its total.
-- **Do many corrections to a large sequence have to be fast?** The spec gives no sizes. A total takes constant time, but one correction may visit every report, so correcting each of 35,040 in turn takes over a minute (README.md, Speed). Keeping the groups as balanced trees could make a correction take about logarithmic time. A total would then take that long too, and much of the proof would have to be redone.
-- **Should an id from another sequence be refused?** An id is only a number, so giving the gas meter's id to the electricity meter's `withdraw` removes an unrelated report, with no error. To refuse it, each sequence would need a name from its caller, which its ids would carry.
+None.
 
 ## Rules that must always hold
 1. A total that I'm given is exact, and follows from the reports that come with it, whatever the entries' signs.
@@ -15,13 +11,25 @@
 5. A withdrawn report no longer counts for anything, and the others stay as they were.
 6. Every measurement that's suggested tells me something new, even after I've taken the others in the same list.
 7. An id is never given again, so withdrawing a report twice can't remove another one.
+8. If the reports disagree and just one is wrong, it's among the suspects. Leaving out any one suspect makes all the rest agree.
+9. A revision happens whole or not at all.
 
 ## Other rules
+- Numbers are whole, so that contradictions are exact. Fractions have to be given in their smallest unit, such as watt-hours or cents.
+- The sequence has no fixed length, and any Int can begin or end a range.
+- Suggestions are for a range that the caller names.
+- Corrections that are made one at a time needn't be fast, since a revision serves for many.
+- With 35,040 reports, finding the suspects or making a revision takes under a second, even if every report is a suspect, or is replaced, or one of two whole series of meter readings is withdrawn.
 - A report that the others already imply is accepted and kept, so it still counts if they're withdrawn.
 - A refused report isn't kept. It has to be added again once the mistaken one has been withdrawn.
 - A source is only a label. It may be empty, and several reports may share it.
 - A label is kept as it was given. When a report, an explanation or a conflict is printed, each control character or direction mark in a label, such as a line break or a tab, shows as U+FFFD.
 - An empty range has a known total of 0, with a chain of no reports. A report that gives it any other total is refused.
-- Each sequence numbers its reports from 1, so an id only makes sense to the sequence that gave it.
+- Each sequence numbers its reports from 1, so an id only makes sense to the sequence that gave it. An id is a plain number, and one from another sequence isn't detected.
 - If several measurements of the same length would settle a total, the earliest is suggested.
 - The entry at the highest Int is never known, since no range can include it.
+- A suspect is a report, held or offered, such that all the others agree once it alone is left out. Two copies of a report count as two. Asking for the suspects changes nothing.
+- Held suspects come first, in the order they were added, and then offered ones in the caller's order.
+- A revision has the outcome of withdrawing all its ids and then adding its reports in order, down to which of two equally short chains is shown later. An id that's listed twice counts once.
+- A revision fails at the first id that isn't held, and otherwise at the first report that's refused. After a failure, every call answers as if it hadn't been tried, with the same chains and the same next id.
+- A report that's offered, for suspects or in a revision, is known by its place in the caller's list and never by an id. A program gets the place as an index from 0, and it prints as "1st offered", "2nd offered" and so on.
