@@ -8,9 +8,10 @@ pub module
 must only panic explicitly
 must terminate
 
-part proofs/suggestions, proofs/totals
+part revision, proofs/suggestions, proofs/totals
 
 import printf { replace_control_chars }
+import ./citation as citations
 import ./entries as meaning { chain_implies_total }
 import ./groups { Group, Groups }
 import ./limits { worn_out }
@@ -23,6 +24,10 @@ pub type ReportId = reports.ReportId
 pub type Report = reports.Report
 pub type Sign = reports.Sign
 pub type Step = reports.Step
+pub type Offer = citations.Offer
+pub type Origin = citations.Origin
+pub type Citation = citations.Citation
+pub type CitedStep = citations.CitedStep
 
 // A range's total, and the chain of reports that implies it. The chain leads from the range's start
 // to its end, and its amounts add up to the total, which may be too large for an Int.
@@ -105,12 +110,7 @@ pub fn Sequence.add(edit self, range: Range, total: Int, source: Str) -> ReportI
     }
     none => {
       proof chains_stay_in_groups(self, range)
-      :island(island) = @network.route(range.start, range.end) else never
-      if island.has(range.start) {
-        @groups.join(island, range.start, range.end, total)
-      } else {
-        @groups.join(island, range.end, range.start, -i128(total))
-      }
+      join_ends(edit @groups, @network, range, total)
     }
   }
 
@@ -118,6 +118,16 @@ pub fn Sequence.add(edit self, range: Range, total: Int, source: Str) -> ReportI
   id = ReportId { number: @last_id }
   @network.insert(Report { id, range, total, source })
   id
+}
+
+// Makes one group of the two that a range's ends are in, for a report that's about to be inserted.
+fn join_ends(edit groups: Groups, network: Network, range: Range, total: Int) {
+  :island(island) = network.route(range.start, range.end) else never
+  if island.has(range.start) {
+    groups.join(island, range.start, range.end, total)
+  } else {
+    groups.join(island, range.end, range.start, -i128(total))
+  }
 }
 
 // Removes a report and returns it, or returns none if it isn't held.

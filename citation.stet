@@ -1,0 +1,45 @@
+// Reports that are offered, and how an answer refers to them alongside those that are held.
+import printf { replace_control_chars }
+import ./report { Range, ReportId, Sign }
+
+// A report that isn't held, and so has no id.
+pub data Offer { range: Range, total: Int, source: Text }
+
+// Which report is meant: one that's held, or the one at this index of the caller's list.
+pub type Origin = held(ReportId) | offered(Size)
+
+pub Origin is Shown {
+  fn text(self) -> Text {
+    match self {
+      :held(id) => "id {id.number}"
+      :offered(place) => "{ordinal(place + 1)} offered"
+    }
+  }
+}
+
+fn ordinal(number: Int) -> Text { "{number}{ordinal_suffix(number / 10 % 10, number % 10)}" }
+
+table ordinal_suffix(tens: Int, units: Int) -> Str {
+  1 | _ => "th"
+  _ | 1 => "st"
+  _ | 2 => "nd"
+  _ | 3 => "rd"
+  _ | _ => "th"
+}
+
+// A report that may be either held or offered.
+pub data Citation { origin: Origin, range: Range, total: Int, source: Text }
+
+// Always shows one line, as a Report does.
+pub Citation is Shown {
+  fn text(self) -> Text {
+    "{@origin}: {@range} = {@total} ({replace_control_chars(@source)})"
+  }
+}
+
+pub fn Offer.cited(self, place: Size) -> Citation {
+  Citation { origin: :offered(place), range: @range, total: @total, source: @source }
+}
+
+// A Step of a chain that may have offered reports in it.
+pub data CitedStep { sign: Sign, report: Citation }

@@ -1,0 +1,17 @@
+// Helpers for the examples of revisions and suspects.
+import totals { Offer, Range, ReportId, Sequence }
+
+pub fn offer(start: Int, end: Int, total: Int, source: Str = "offer") -> Offer {
+  Offer { range: Range { start, end }, total, source }
+}
+
+pub fn id(number: Int) -> ReportId { ReportId { number } }
+
+// They give 0..14 = 113. The note is the mistake, and should have read 25.
+pub fn the_three() -> Sequence {
+  var days = Sequence()
+  _ = days.add(Range(0, 7), 70, "first week")
+  _ = days.add(Range(5, 14), 95, "landlord")
+  _ = days.add(Range(5, 7), 52, "note")
+  days
+}
