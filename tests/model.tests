@@ -1,6 +1,9 @@
 // Runs random histories through a Sequence and through the model in equations.tests.
 import sim
-import totals { Explanation, KnownTotal, KnownValue, Range, Report, ReportId, Sequence }
+import totals {
+  Citation, Explanation, KnownTotal, KnownValue, NotHeld, Offer, Range, Report, ReportId,
+  RevisionConflict, Sequence, Step,
+}
 import ./equations { Equation, entry_count, solve }
 
 // The model numbers its boundaries from 0, and a layout says which Int each position stands for.
@@ -235,5 +238,93 @@ test "the suggestion for a total is the shortest that settles it" (actions: [Act
     }
 
     expect trial.sequence.suggest_for_total(range) == expected
+  }
+}
+
+const hidden_running_totals = [0, 5, -3, 5, 1 << 62, 40, 1 - (1 << 61), 7]
+
+// Returns reports of a hidden sequence that are mostly right, since random totals seldom agree.
+fn Trial.draw_offers(self, most: Size) -> List<Offer> {
+  List.filled_by(Sim.below(most + 1), at => {
+    (a, b) = (Sim.below(entry_count + 1), Sim.below(entry_count + 1))
+    truth = hidden_running_totals[max(a, b)] - hidden_running_totals[min(a, b)]
+    error = if Sim.below(6) == 0 { sim.one_of([-1, 1, 2]) } else { 0 }
+    Offer { range: @range_between(a, b), total: truth + error, source: "offer {at}" }
+  })
+}
+
+// Returns the chain for every range, which shows how ties are broken as well as the totals.
+fn Trial.chains(self, sequence: Sequence) -> List<Explanation?> {
+  @all_ranges().map(range => sequence.explain(range))
+}
+
+// Makes a revision, and makes it again one call at a time on a twin.
+fn Trial.revise(edit self, withdrawn: [ReportId], added: [Offer]) {
+  before = @sequence
+  missing = withdrawn.first_where(id => @held.all(report => report.id != id))
+  var twin = copy self
+  for id in withdrawn { _ = twin.sequence.withdraw(id) }
+  twin.held.retain(report => not withdrawn.has(report.id))
+  twin.withdrawn.extend(withdrawn)
+  kept_count = twin.held.size
+  for offer in added {
+    if twin.implied(offer.range) is some(implied) and implied != offer.total { break }
+    id = twin.sequence.add(offer.range, offer.total, offer.source)
+    twin.held.push(Report { id, range: offer.range, total: offer.total, source: offer.source })
+  }
+
+  new_ids = twin.held[kept_count..].map(report => report.id)
+  ids = @sequence.revise(withdrawn, added) catch failure {
+    match failure {
+      NotHeld(not_held) => expect not_held.id == missing
+      RevisionConflict(conflict) => {
+        expect missing is none and conflict.place == new_ids.size
+        expect conflict.refused == added[conflict.place]
+        twin.check_revision_chain(conflict, new_ids)
+      }
+    }
+
+    expect @chains(@sequence) == @chains(before)
+    expect next_id(@sequence) == next_id(before)
+    return
+  }
+
+  expect missing is none and ids.size == added.size and ids == new_ids
+  expect @chains(@sequence) == @chains(twin.sequence)
+  expect next_id(@sequence) == next_id(twin.sequence)
+  @held = twin.held
+  @withdrawn = twin.withdrawn
+}
+
+fn next_id(take sequence: Sequence) -> ReportId { sequence.add(Range(0, 0), 0, "") }
+
+// The trial holds what would have stayed, and the new reports before the refused one.
+fn Trial.check_revision_chain(self, conflict: RevisionConflict, new_ids: [ReportId]) {
+  range = conflict.refused.range
+  steps = conflict.steps.map(step => {
+    Citation { origin, range: covered, total, source } = step.report
+    expect not (origin is :held(shown) and new_ids.has(shown))
+    id = match origin {
+      :held(held) => held
+      :offered(place) => new_ids[place]
+    }
+
+    Step { sign: step.sign, report: Report { id, range: covered, total, source } }
+  })
+
+  @check_explanation(range, Explanation { range, total: conflict.implied_total, steps })
+  expect steps.size == @sequence.explain(range)?.steps.size
+}
+
+test "a revision is like single calls, or else changes nothing" (_seed: u8) {
+  var trial = Trial { layout: sim.one_of(layouts) }
+  for _ in 0..4 {
+    for offer in trial.draw_offers(4) { trial.add(offer.range, offer.total) }
+    if Sim.below(2) == 0 { trial.act(:withdraw(u8(Sim.below(256)))) }
+
+    // Most of the ids are held, and some come twice.
+    ids = trial.held.map(report => report.id) + [ReportId { number: Sim.below(20) }]
+    trial.revise(List.filled_by(Sim.below(4), _ => sim.one_of(ids)), trial.draw_offers(5))
+    trial.check_answers()
   }
 }
