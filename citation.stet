@@ -1,6 +1,6 @@
 // Reports that are offered, and how an answer refers to them alongside those that are held.
 import printf { replace_control_chars }
-import ./report { Range, ReportId, Sign }
+import ./report { Range, Report, ReportId, Sign }
 
 // A report that isn't held, and so has no id.
 pub data Offer { range: Range, total: Int, source: Text }
@@ -37,9 +37,30 @@ pub Citation is Shown {
   }
 }
 
+pub fn cite_held(report: Report) -> Citation {
+  Citation {
+    origin: :held(report.id),
+    range: report.range,
+    total: report.total,
+    source: report.source,
+  }
+}
+
 pub fn Offer.cited(self, place: Size) -> Citation {
   Citation { origin: :offered(place), range: @range, total: @total, source: @source }
 }
 
 // A Step of a chain that may have offered reports in it.
 pub data CitedStep { sign: Sign, report: Citation }
+
+pub fn CitedStep.from(self) -> Int {
+  if @sign is :plus { @report.range.start } else { @report.range.end }
+}
+
+pub fn CitedStep.to(self) -> Int {
+  if @sign is :plus { @report.range.end } else { @report.range.start }
+}
+
+pub fn CitedStep.amount(self) -> i128 {
+  if @sign is :plus { i128(@report.total) } else { -i128(@report.total) }
+}

@@ -8,10 +8,10 @@ pub module
 must only panic explicitly
 must terminate
 
-part revision, proofs/suggestions, proofs/totals
+part revision, suspects, proofs/suggestions, proofs/totals
 
 import printf { replace_control_chars }
-import ./citation as citations
+import ./citation as citations { cite_held }
 import ./entries as meaning { chain_implies_total }
 import ./groups { Group, Groups }
 import ./limits { worn_out }

@@ -1,8 +1,8 @@
 // Runs random histories through a Sequence and through the model in equations.tests.
 import sim
 import totals {
-  Citation, Explanation, KnownTotal, KnownValue, NotHeld, Offer, Range, Report, ReportId,
-  RevisionConflict, Sequence, Step,
+  Citation, Diagnosis, Explanation, KnownTotal, KnownValue, NotHeld, Offer, Origin, Range, Report,
+  ReportId, RevisionConflict, Sequence, Step, Suspect,
 }
 import ./equations { Equation, entry_count, solve }
 
@@ -243,13 +243,18 @@ test "the suggestion for a total is the shortest that settles it" (actions: [Act
 
 const hidden_running_totals = [0, 5, -3, 5, 1 << 62, 40, 1 - (1 << 61), 7]
 
+fn Trial.draw_true_offer(self) -> Offer {
+  (a, b) = (Sim.below(entry_count + 1), Sim.below(entry_count + 1))
+  total = hidden_running_totals[max(a, b)] - hidden_running_totals[min(a, b)]
+  Offer { range: @range_between(a, b), total, source: "from {a} to {b}" }
+}
+
 // Returns reports of a hidden sequence that are mostly right, since random totals seldom agree.
 fn Trial.draw_offers(self, most: Size) -> List<Offer> {
-  List.filled_by(Sim.below(most + 1), at => {
-    (a, b) = (Sim.below(entry_count + 1), Sim.below(entry_count + 1))
-    truth = hidden_running_totals[max(a, b)] - hidden_running_totals[min(a, b)]
+  List.filled_by(Sim.below(most + 1), _ => {
+    offer = @draw_true_offer()
     error = if Sim.below(6) == 0 { sim.one_of([-1, 1, 2]) } else { 0 }
-    Offer { range: @range_between(a, b), total: truth + error, source: "offer {at}" }
+    Offer { ..offer, total: offer.total + error }
   })
 }
 
@@ -326,5 +331,87 @@ test "a revision is like single calls, or else changes nothing" (_seed: u8) {
     ids = trial.held.map(report => report.id) + [ReportId { number: Sim.below(20) }]
     trial.revise(List.filled_by(Sim.below(4), _ => sim.one_of(ids)), trial.draw_offers(5))
     trial.check_answers()
+  }
+}
+
+// Whether the reports have a solution.
+fn Trial.agree(self, reports: [Citation]) -> Bool {
+  equations = reports.map(report => @equation(report.range, report.total))
+  every at, report in reports {
+    (@implied_by(equations[..at], report.range) else report.total) == report.total
+  }
+}
+
+// Leaves out each report in turn.
+fn Trial.diagnosis(self, offered: [Offer]) -> Diagnosis {
+  var all = @held.map(report => Citation {
+    origin: :held(report.id),
+    range: report.range,
+    total: report.total,
+    source: report.source,
+  })
+
+  for place, offer in offered {
+    Offer { range, total, source } = offer
+    all.push(Citation { origin: :offered(place), range, total, source })
+  }
+
+  if @agree(all) { return :all_agree }
+  var suspects = List<Suspect>()
+  for at, report in all {
+    others = all[..at] + all[at + 1..]
+    if not @agree(others) { continue }
+    should_read =
+      @implied_by(others.map(other => @equation(other.range, other.total)), report.range)
+    suspects.push(Suspect { report, should_read: should_read else panic("a suspect is on a loop") })
+  }
+
+  if suspects.is_empty() { :no_single_mistake } else { :suspects(suspects) }
+}
+
+test "the suspects are those found by leaving out each report in turn" (_seed: u8) {
+  var trial = Trial { layout: sim.one_of(layouts) }
+  for _ in 0..3 {
+    for offer in trial.draw_offers(5) { trial.add(offer.range, offer.total) }
+    trial.act(:withdraw(u8(Sim.below(256))))
+    offered = trial.draw_offers(6)
+    expect trial.sequence.suspects(offered) == trial.diagnosis(offered)
+  }
+}
+
+test "if just one report is wrong, it's a suspect, and correcting it settles the matter" (
+  _seed: u8,
+) {
+  var trial = Trial { layout: sim.one_of(layouts) }
+  var offers = List.filled_by(1 + Sim.below(12), _ => trial.draw_true_offer())
+  wrong = Sim.below(offers.size)
+  truth = offers[wrong].total
+  offers[wrong].total += sim.one_of([-7, 1, 1 << 60])
+
+  // Those that are refused are offered.
+  var refused = List<Offer>(), origins = List<Origin>()
+  for offer in offers {
+    id = trial.sequence.add(offer.range, offer.total, offer.source) catch _ {
+      origins.push(:offered(refused.size))
+      refused.push(offer)
+      continue
+    }
+
+    origins.push(:held(id))
+  }
+
+  if refused.is_empty() { return }
+  :suspects(suspects) = trial.sequence.suspects(refused) else panic("there are no suspects")
+  expect suspects.any(
+    suspect => suspect.report.origin == origins[wrong] and suspect.should_read == truth
+  )
+  for suspect in suspects {
+    var sequence = copy trial.sequence
+    _ = match suspect.report.origin {
+      :held(id) => sequence.revise([id], refused)
+      :offered(place) => sequence.revise([], refused[..place] + refused[place + 1..])
+    }
+
+    expect sequence.total(suspect.report.range) == suspect.should_read
   }
 }
