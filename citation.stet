@@ -64,3 +64,11 @@ pub fn CitedStep.to(self) -> Int {
 pub fn CitedStep.amount(self) -> i128 {
   if @sign is :plus { i128(@report.total) } else { -i128(@report.total) }
 }
+
+// Whether the steps lead from one boundary to another, each starting where the last one ended.
+pub spec fn is_cited_chain(steps: [CitedStep], from: Int, to: Int) -> Bool {
+  if steps.size == 0 { return from == to }
+  steps[0].from() == from
+    and steps[steps.size - 1].to() == to
+    and every i in 1..steps.size { steps[i - 1].to() == steps[i].from() }
+}

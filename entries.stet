@@ -1,4 +1,5 @@
 // What the claims mean by a sequence and its totals. Nothing here is compiled.
+import ./citation { Offer }
 import ./report { Range, Report, Step, is_chain }
 
 // One way that the unknown numbers could be: whole numbers of any size and sign. The first value is
@@ -16,6 +17,10 @@ pub spec fn Entries.total(self, range: Range) -> Int {
 
 pub spec fn Entries.agree_with(self, report: Report) -> Bool {
   @total(report.range) == report.total
+}
+
+pub spec fn Entries.agree_with_all(self, offered: [Offer]) -> Bool {
+  every offer in offered { @total(offer.range) == offer.total }
 }
 
 pub spec fn Entries.reads(self, ranges: [Range], totals: [Int]) -> Bool {

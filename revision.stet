@@ -33,12 +33,40 @@ pub RevisionConflict is Shown {
 // changes. It visits every report that's held, however short the two lists are.
 pub fn Sequence.revise(edit self, withdrawn: [ReportId], added: [Offer]) -> List<ReportId>
     fails NotHeld | RevisionConflict {
+  spec before = old self
+  claim never panics except [worn_out]
+  claim if fails { identical(self, before) }
+
+  claim if any id in withdrawn { before.report(id) is none } { fails NotHeld(_) }
+  claim if fails NotHeld(missing) {
+    missing.id == withdrawn.first_where(id => before.report(id) is none)
+  }
+
+  // It's refused only if it has to be, and at the first report that can't be added.
+  claim if fails RevisionConflict(conflict) { before.is_refused_by(withdrawn, added, conflict) }
+
+  claim if succeeds {
+    result.size == added.size and @ids_given() == before.ids_given() + added.size
+  }
+
+  claim if succeeds {
+    every place, id in result { id.number == before.ids_given() + 1 + place }
+  }
+
+  claim if succeeds { @is_revised_from(before, withdrawn, added) }
+  claim if succeeds {
+    every entries: Entries {
+      @allows(entries) == before.would_allow(withdrawn, added, entries)
+    }
+  }
+
   if withdrawn.first_where(id => @report(id) is none) is some(id) { fail NotHeld { id } }
 
   // Undoing a failed revision would reorder the links, and so change which chains are found. That's
   // why it's made on a draft.
   var draft = @without(withdrawn)
   ids = draft.add_all(added)
+  proof revised_allows(before, draft, withdrawn, added)
   self = draft
   ids
 }
@@ -46,18 +74,40 @@ pub fn Sequence.revise(edit self, withdrawn: [ReportId], added: [Offer]) -> List
 // Returns what would be left after some withdrawals. Regrouping once at the end saves the search
 // that `withdraw` makes each time, which may visit every report.
 fn Sequence.without(self, withdrawn: [ReportId]) -> Sequence {
+  claim result.last_id == @last_id
+  claim every id: ReportId {
+    result.report(id) == if withdrawn.has(id) { none } else { @report(id) }
+  }
+
   if withdrawn.is_empty() { return self }
 
   var network = copy @network
-  for id in withdrawn { _ = network.remove(id) }
+  for at, id in withdrawn {
+    invariant every other: ReportId {
+      network.reports.get(other) == if withdrawn[..at].has(other) { none } else { @report(other) }
+    }
+
+    _ = network.remove(id)
+  }
+
+  proof what_is_left_agrees(self, network)
   groups = groups_for(network)
   Sequence { network, groups, last_id: @last_id }
 }
 
 // Works out the groups of reports that agree, as if each were added in turn.
 fn groups_for(network: Network) -> Groups {
+  proved require any entries: Entries { network_allows(network, entries) }
+  claim levels_fit(network, result) and groups_are_joined(network, result)
+
   var groups = Groups(), so_far = Network()
   for _, report in network.reports {
+    invariant levels_fit(so_far, groups) and groups_are_joined(so_far, groups)
+    invariant every id: ReportId {
+      so_far.reports.get(id) == if _rest.has(id) { none } else { network.reports.get(id) }
+    }
+
+    proof next_report_fits(network, so_far, groups, report)
     if groups.total(report.range.start, report.range.end) is none {
       join_ends(edit groups, so_far, report.range, report.total)
     }
@@ -70,12 +120,36 @@ fn groups_for(network: Network) -> Groups {
 
 // Adds reports in order, and returns their ids. If one is refused, those before it are still held.
 fn Sequence.add_all(edit self, offered: [Offer]) -> List<ReportId> fails RevisionConflict {
+  spec before = old self
+  claim if fails RevisionConflict(conflict) { before.is_refused_by([], offered, conflict) }
+  claim if succeeds {
+    result.size == offered.size and @last_id == before.last_id + offered.size
+  }
+
+  claim if succeeds {
+    every place, id in result { id.number == before.last_id + 1 + place }
+  }
+
+  claim if succeeds { @is_revised_from(before, [], offered) }
+
   last_held = @last_id
   var ids = List<ReportId>()
   for place, offer in offered {
+    invariant ids.size == place and @last_id == last_held + place
+    invariant every at, id in ids { id.number == last_held + 1 + at }
+    invariant @is_revised_from(before, [], offered[..place])
+
     id = @add(offer.range, offer.total, offer.source) catch Conflict(conflict) {
       steps = conflict.implied.steps.map(step => cited_step(step, last_held))
-      fail RevisionConflict { place, refused: offer, implied_total: conflict.implied.total, steps }
+      refusal = RevisionConflict {
+        place,
+        refused: offer,
+        implied_total: conflict.implied.total,
+        steps,
+      }
+
+      proof conflict_is_cited(before, self, offered, conflict.implied, refusal)
+      fail refusal
     }
 
     ids.push(id)
@@ -86,6 +160,8 @@ fn Sequence.add_all(edit self, offered: [Offer]) -> List<ReportId> fails Revisio
 
 // The ids after the last one held went to the offered reports in order, and mustn't be shown.
 fn cited_step(step: Step, last_held: Int) -> CitedStep {
+  proved require step.report.id.number - last_held <= 1 << 56
+
   Report { id, range, total, source } = step.report
   origin: Origin = if id.number <= last_held {
     :held(id)
@@ -94,4 +170,88 @@ fn cited_step(step: Step, last_held: Int) -> CitedStep {
   }
 
   CitedStep { sign: step.sign, report: Citation { origin, range, total, source } }
+}
+
+// The claims above are written in terms of these definitions.
+
+// Whether a sequence holds an earlier one's reports but the withdrawn ones, and the added reports
+// under the next ids, and no others.
+pub spec fn Sequence.is_revised_from(
+  self,
+  before: Sequence,
+  withdrawn: [ReportId],
+  added: [Offer],
+) -> Bool {
+  every id: ReportId {
+    spec place = id.number - before.ids_given() - 1
+    if 0 <= place < added.size {
+      spec offer = added[place]
+      @report(id) == Report { id, range: offer.range, total: offer.total, source: offer.source }
+    } else if withdrawn.has(id) {
+      @report(id) is none
+    } else {
+      @report(id) == before.report(id)
+    }
+  }
+}
+
+// Whether some entries agree with the reports that would stay, and with those that would be added.
+pub spec fn Sequence.would_allow(
+  self,
+  withdrawn: [ReportId],
+  added: [Offer],
+  entries: Entries,
+) -> Bool {
+  entries.agree_with_all(added)
+    and every id, report in @network.reports { withdrawn.has(id) or entries.agree_with(report) }
+}
+
+// Whether a citation is a true copy of a report that would stay, or of one that would be added.
+pub spec fn Sequence.would_have(
+  self,
+  withdrawn: [ReportId],
+  added: [Offer],
+  cited: Citation,
+) -> Bool {
+  spec (range, total, source) = (cited.range, cited.total, cited.source)
+  match cited.origin {
+    :held(id) => not withdrawn.has(id) and @report(id) == Report { id, range, total, source }
+    :offered(place) => added.get(place) == Offer { range, total, source }
+  }
+}
+
+// Whether some steps are a chain across a range, of reports that would stay or be added.
+pub spec fn Sequence.would_link(
+  self,
+  withdrawn: [ReportId],
+  added: [Offer],
+  range: Range,
+  steps: [CitedStep],
+) -> Bool {
+  is_cited_chain(steps, range.start, range.end)
+    and every step in steps { @would_have(withdrawn, added, step.report) }
+}
+
+// Whether the reports before a conflict's place agree with those that would stay, and its steps are
+// a shortest chain of them that gives another total for the report at that place.
+pub spec fn Sequence.is_refused_by(
+  self,
+  withdrawn: [ReportId],
+  added: [Offer],
+  conflict: RevisionConflict,
+) -> Bool {
+  if added.get(conflict.place) != conflict.refused { return false }
+  spec (earlier, range) = (added[..conflict.place], conflict.refused.range)
+  conflict.implied_total != conflict.refused.total
+    and conflict.implied_total == conflict.steps.sum(step => step.amount())
+    and @would_link(withdrawn, earlier, range, conflict.steps)
+    and (every steps: List<CitedStep> {
+      if @would_link(withdrawn, earlier, range, steps) { steps.size >= conflict.steps.size }
+    })
+    and (any entries: Entries { @would_allow(withdrawn, earlier, entries) })
+    and every entries: Entries {
+      if @would_allow(withdrawn, earlier, entries) {
+        entries.total(range) == conflict.implied_total
+      }
+    }
 }

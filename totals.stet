@@ -8,10 +8,10 @@ pub module
 must only panic explicitly
 must terminate
 
-part revision, suspects, proofs/suggestions, proofs/totals
+part revision, suspects, proofs/revision, proofs/suggestions, proofs/totals
 
 import printf { replace_control_chars }
-import ./citation as citations { cite_held }
+import ./citation as citations { cite_held, is_cited_chain }
 import ./entries as meaning { chain_implies_total }
 import ./groups { Group, Groups }
 import ./limits { worn_out }
@@ -122,6 +122,10 @@ pub fn Sequence.add(edit self, range: Range, total: Int, source: Str) -> ReportI
 
 // Makes one group of the two that a range's ends are in, for a report that's about to be inserted.
 fn join_ends(edit groups: Groups, network: Network, range: Range, total: Int) {
+  proved require every steps: List<Step> {
+    not (network.holds_all(steps) and is_chain(steps, range.start, range.end))
+  }
+
   :island(island) = network.route(range.start, range.end) else never
   if island.has(range.start) {
     groups.join(island, range.start, range.end, total)
