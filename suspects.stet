@@ -36,38 +36,124 @@ pub Diagnosis is Shown {
 // Says whether some reports agree with those that are held, and if not, which one of them all may
 // be the mistake.
 pub fn Sequence.suspects(self, offered: [Offer]) -> Diagnosis {
+  claim never panics except [worn_out]
+  claim (result is :all_agree) == any entries: Entries { @would_allow([], offered, entries) }
+
+  // Leaving out a suspect makes all the rest agree, and they then give just one total for its
+  // range.
+  claim if result is :suspects(suspects) {
+    not suspects.is_empty() and every suspect in suspects { @is_suspect(offered, suspect) }
+  }
+
+  // If the reports disagree and just one is wrong, it's among the suspects.
+  claim every wrong: Origin {
+    if result is not :all_agree and @agree_without(offered, wrong) {
+      result is :suspects(suspects) and any suspect in suspects { suspect.report.origin == wrong }
+    }
+  }
+
+  claim if result is :suspects(suspects) {
+    every at in 1..suspects.size {
+      comes_before(suspects[at - 1].report.origin, suspects[at].report.origin)
+    }
+  }
+
   steps = @faulty_loop(offered) else return :all_agree
   all = @citations(offered)
+  proof loop_splits_reports(self, offered, all, steps)
 
   // If the others disagree too, it takes a second mistake.
   others = sequence_off_loop(all, steps) else return :no_single_mistake
   corrections = others.corrections(steps)
-  suspects =
-    all.filter_map(report => Suspect { report, should_read: try corrections.get(report.origin) })
+  proof corrections_give_suspects(self, offered, all, steps, others, corrections)
+  suspects = suspects_among(all, corrections)
   if suspects.is_empty() { :no_single_mistake } else { :suspects(suspects) }
+}
+
+fn suspects_among(all: [Citation], corrections: Map<Origin, i128>) -> List<Suspect> {
+  proved require are_in_order(all)
+  claim every suspect in result {
+    all.has(suspect.report) and corrections.get(suspect.report.origin) == suspect.should_read
+  }
+
+  claim every report in all {
+    if corrections.has(report.origin) {
+      any suspect in result { suspect.report == report }
+    }
+  }
+
+  claim every at in 1..result.size {
+    comes_before(result[at - 1].report.origin, result[at].report.origin)
+  }
+
+  var suspects = List<Suspect>()
+  for at, report in all {
+    invariant every suspect in suspects {
+      all[..at].has(suspect.report)
+        and corrections.get(suspect.report.origin) == suspect.should_read
+    }
+
+    invariant every done in all[..at] {
+      if corrections.has(done.origin) {
+        any suspect in suspects { suspect.report == done }
+      }
+    }
+
+    invariant every i in 1..suspects.size {
+      comes_before(suspects[i - 1].report.origin, suspects[i].report.origin)
+    }
+
+    should_read = corrections.get(report.origin) else continue
+    suspects.push(Suspect { report, should_read })
+  }
+
+  suspects
 }
 
 // Returns a chain that ends where it began and doesn't add up to 0, or none if the reports agree.
 fn Sequence.faulty_loop(self, offered: [Offer]) -> List<CitedStep>? {
-  var draft = copy self
-  _ = draft.add_all(offered) catch conflict {
-    return conflict.steps
-      + [CitedStep { sign: :minus, report: conflict.refused.cited(conflict.place) }]
+  claim if result is some(steps) {
+    is_faulty_loop(steps) and every step in steps { @would_have([], offered, step.report) }
+  } else {
+    any entries: Entries { @would_allow([], offered, entries) }
   }
 
+  var draft = copy self
+  _ = draft.add_all(offered) catch conflict {
+    back = CitedStep { sign: :minus, report: conflict.refused.cited(conflict.place) }
+    proof conflict_closes_a_loop(self, offered, conflict, back)
+    return conflict.steps + [back]
+  }
+
+  proof revised_allows(self, draft, [], offered)
+  proof draft.is_consistent()
   none
 }
 
 // Returns the held reports in the order that they were added, and then the offered ones.
 fn Sequence.citations(self, offered: [Offer]) -> List<Citation> {
-  @reports().map(cite_held) + List.filled_by(offered.size, place => offered[place].cited(place))
+  claim @is_listed_by(offered, result) and are_in_order(result)
+
+  reports = @reports()
+  all = reports.map(cite_held) + List.filled_by(offered.size, place => offered[place].cited(place))
+  proof citations_are_complete(self, offered, reports, all)
+  all
 }
 
 // Returns a sequence of the reports that aren't on a loop, or none if they disagree.
 fn sequence_off_loop(all: [Citation], steps: [CitedStep]) -> Sequence? {
+  claim every entries: Entries {
+    agrees_off_loop(entries, all, steps) == (result is some(others) and others.allows(entries))
+  }
+
   on_loop = Set.of(steps.map(step => step.report.origin))
   var others = Sequence()
-  for report in all {
+  for at, report in all {
+    invariant every entries: Entries {
+      others.allows(entries) == agrees_off_loop(entries, all[..at], steps)
+    }
+
+    prove on_loop.has(report.origin) == is_on_loop(steps, report.origin)
     if on_loop.has(report.origin) { continue }
     _ = others.add(report.range, report.total, "") catch _ { return none }
   }
@@ -78,13 +164,21 @@ fn sequence_off_loop(all: [Citation], steps: [CitedStep]) -> Sequence? {
 // Returns what each of a loop's reports should have read, if the rest of the loop agrees with this
 // sequence.
 fn Sequence.corrections(self, steps: [CitedStep]) -> Map<Origin, i128> {
+  proved require is_faulty_loop(steps)
+  claim are_corrections(self, steps, result)
+
   excess = steps.sum(step => step.amount())
+  stretches = stretches_of(@groups, steps)
+  blamed = steps_to_blame(stretches, excess)
   var corrections = Map<Origin, i128>()
-  for at in steps_to_blame(stretches_of(@groups, steps), excess) {
+  for done, at in blamed {
+    invariant has_corrected(corrections, steps, blamed[..done])
+
     CitedStep { sign, report } = steps[at]
     corrections[report.origin] = report.total + if sign is :plus { -excess } else { excess }
   }
 
+  proof blamed_steps_are_right(self, steps, stretches, blamed, corrections)
   corrections
 }
 
@@ -95,9 +189,25 @@ data Stretch { first: Int, excess: i128 }
 // For each step, returns the longest stretch that ends with it. If there's none, that stretch is
 // empty, and its first step is the next one.
 fn stretches_of(groups: Groups, steps: [CitedStep]) -> List<Stretch> {
+  proved require is_loop(steps)
+  claim result.size == steps.size
+  claim every at, stretch in result { is_stretch(groups, steps, at + 1, stretch) }
+
   // Where the loop first comes to each group, and how far its sum is then above the level.
   var arrivals = Map<Group, (Int, i128)>(), stretches = List<Stretch>(), sum = i128(0)
   for at, step in steps {
+    invariant sum == sum_to(steps, at) and stretches.size == at
+    invariant every done, stretch in stretches { is_stretch(groups, steps, done + 1, stretch) }
+    invariant every done in 0..at { arrivals.has(groups.group(stop(steps, done))) }
+    invariant every group, arrival in arrivals {
+      0 <= arrival.0 < at
+        and groups.group(stop(steps, arrival.0)) == group
+        and is_first_in_group(groups, steps, arrival.0)
+        and arrival.1 == height(groups, steps, arrival.0)
+    }
+
+    prove step.from() == stop(steps, at) and step.to() == stop(steps, at + 1)
+    prove sum_to(steps, at + 1) == sum + step.amount()
     _ = arrivals.get_or_insert(groups.group(step.from()), (at, sum - groups.level(step.from())))
     sum += step.amount()
     offset = sum - groups.level(step.to())
@@ -111,6 +221,12 @@ fn stretches_of(groups: Groups, steps: [CitedStep]) -> List<Stretch> {
 // Returns the steps that could each be the only wrong one. Every stretch that has such a step has
 // all of the loop's excess, and every other stretch has none.
 fn steps_to_blame(stretches: [Stretch], excess: i128) -> List<Int> {
+  proved require excess != 0
+  claim every at in result { 0 <= at < stretches.size and fits_all(stretches, excess, at) }
+  claim every at in 0..stretches.size {
+    if fits_all(stretches, excess, at) { result.has(at) }
+  }
+
   var blamed = List<Int>(), start = 0
   var end = if stretches.find_where(stretch => stretch.excess != 0) is some(at) {
     at + 1
@@ -119,6 +235,30 @@ fn steps_to_blame(stretches: [Stretch], excess: i128) -> List<Int> {
   }
 
   for at, stretch in reverse stretches {
+    invariant every done in blamed {
+      0 <= done < stretches.size and fits_all(stretches, excess, done)
+    }
+
+    invariant every done in at..stretches.size {
+      if fits_all(stretches, excess, done) { blamed.has(done) }
+    }
+
+    invariant every left in 0..at {
+      if fits_all(stretches, excess, left) { start <= left < end }
+    }
+
+    invariant every left in 0..at {
+      if start <= left < end {
+        every other in 0..stretches.size {
+          left <= other < at or fits(stretches, excess, left, other)
+        }
+      }
+    }
+
+    prove every left in 0..=at {
+      if fits_all(stretches, excess, left) { fits(stretches, excess, left, at) }
+    }
+
     if stretch.excess == 0 {
       end = min(end, stretch.first)
     } else if stretch.excess == excess {
@@ -131,4 +271,42 @@ fn steps_to_blame(stretches: [Stretch], excess: i128) -> List<Int> {
   }
 
   blamed
+}
+
+// The claims of `suspects` are written in terms of these definitions.
+
+// Whether some entries agree with every report, held or offered, apart from one.
+pub spec fn Sequence.allows_without(
+  self,
+  offered: [Offer],
+  left_out: Origin,
+  entries: Entries,
+) -> Bool {
+  (every id, report in @network.reports { left_out == :held(id) or entries.agree_with(report) })
+    and every place, offer in offered {
+      (left_out is :offered(skipped) and skipped == place)
+        or entries.total(offer.range) == offer.total
+    }
+}
+
+pub spec fn Sequence.agree_without(self, offered: [Offer], left_out: Origin) -> Bool {
+  any entries: Entries { @allows_without(offered, left_out, entries) }
+}
+
+pub spec fn Sequence.is_suspect(self, offered: [Offer], suspect: Suspect) -> Bool {
+  spec report = suspect.report
+  @would_have([], offered, report)
+    and @agree_without(offered, report.origin)
+    and every entries: Entries {
+      if @allows_without(offered, report.origin, entries) {
+        entries.total(report.range) == suspect.should_read
+      }
+    }
+}
+
+pub spec fn comes_before(a: Origin, b: Origin) -> Bool {
+  match a {
+    :held(id) => if b is :held(other) { id.number < other.number } else { true }
+    :offered(place) => b is :offered(other) and place < other
+  }
 }

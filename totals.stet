@@ -8,7 +8,7 @@ pub module
 must only panic explicitly
 must terminate
 
-part revision, suspects, proofs/revision, proofs/suggestions, proofs/totals
+part revision, suspects, proofs/revision, proofs/suggestions, proofs/suspects, proofs/totals
 
 import printf { replace_control_chars }
 import ./citation as citations { cite_held, is_cited_chain }
