@@ -136,7 +136,6 @@ fn Sequence.add_all(edit self, offered: [Offer]) -> List<ReportId> fails Revisio
   var ids = List<ReportId>()
   for place, offer in offered {
     invariant ids.size == place and @last_id == last_held + place
-    invariant every at, id in ids { id.number == last_held + 1 + at }
     invariant @is_revised_from(before, [], offered[..place])
 
     id = @add(offer.range, offer.total, offer.source) catch Conflict(conflict) {

@@ -93,16 +93,6 @@ fn suspects_among(all: [Citation], corrections: Map<Origin, i128>) -> List<Suspe
         and corrections.get(suspect.report.origin) == suspect.should_read
     }
 
-    invariant every done in all[..at] {
-      if corrections.has(done.origin) {
-        any suspect in suspects { suspect.report == done }
-      }
-    }
-
-    invariant every i in 1..suspects.size {
-      comes_before(suspects[i - 1].report.origin, suspects[i].report.origin)
-    }
-
     should_read = corrections.get(report.origin) else continue
     suspects.push(Suspect { report, should_read })
   }
@@ -125,7 +115,6 @@ fn Sequence.faulty_loop(self, offered: [Offer]) -> List<CitedStep>? {
     return conflict.steps + [back]
   }
 
-  proof revised_allows(self, draft, [], offered)
   proof draft.is_consistent()
   none
 }
@@ -235,14 +224,7 @@ fn steps_to_blame(stretches: [Stretch], excess: i128) -> List<Int> {
   }
 
   for at, stretch in reverse stretches {
-    invariant every done in blamed {
-      0 <= done < stretches.size and fits_all(stretches, excess, done)
-    }
-
-    invariant every done in at..stretches.size {
-      if fits_all(stretches, excess, done) { blamed.has(done) }
-    }
-
+    // Of the steps that are left, start..end has those that only the stretches ahead could clear.
     invariant every left in 0..at {
       if fits_all(stretches, excess, left) { start <= left < end }
     }
@@ -253,10 +235,6 @@ fn steps_to_blame(stretches: [Stretch], excess: i128) -> List<Int> {
           left <= other < at or fits(stretches, excess, left, other)
         }
       }
-    }
-
-    prove every left in 0..=at {
-      if fits_all(stretches, excess, left) { fits(stretches, excess, left, at) }
     }
 
     if stretch.excess == 0 {

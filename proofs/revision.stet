@@ -31,9 +31,6 @@ proof fn next_report_fits(network: Network, so_far: Network, groups: Groups, rep
   spec sequence = Sequence { network: so_far, groups, last_id: Int.max_value() }
   chains_stay_in_groups(sequence, report.range)
   groups_decide_total(sequence, report.range)
-  prove every entries: Entries {
-    if network_allows(network, entries) { sequence.allows(entries) }
-  }
 }
 
 proof fn revised_allows(before: Sequence, after: Sequence, withdrawn: [ReportId], added: [Offer]) {
@@ -102,7 +99,6 @@ proof fn conflict_is_cited(
   }
 
   prove conflict.implied_total == conflict.steps.sum(step => step.amount())
-  prove before.would_link([], earlier, range, conflict.steps)
   prove every steps: List<CitedStep> {
     if before.would_link([], earlier, range, steps) { steps.size >= conflict.steps.size }
   } by {

@@ -58,11 +58,9 @@ proof fn shortest_chain_has_no_repeat(
   claim steps[earlier].report.origin != steps[later].report.origin
 
   if steps[earlier].report.origin == steps[later].report.origin {
-    prove steps[earlier].report.range == steps[later].report.range
     spec resume = if steps[earlier].sign == steps[later].sign { later } else { later + 1 }
     spec shorter = steps[..earlier] + steps[resume..]
     prove is_cited_chain(shorter, range.start, range.end)
-    prove sequence.would_link([], added, range, shorter)
   }
 }
 
@@ -95,6 +93,7 @@ proof fn conflict_closes_a_loop(
     )
   }
 
+  // The chain has only reports from earlier in the list, so the refused one isn't in it.
   prove every step in conflict.steps { step.report.origin != back.report.origin }
 }
 
@@ -132,19 +131,6 @@ proof fn citations_are_complete(
   require every at, report in reports { all[at] == cite_held(report) }
   require every place, offer in offered { all[reports.size + place] == offer.cited(place) }
   claim sequence.is_listed_by(offered, all) and are_in_order(all)
-
-  prove every at in 0..all.size {
-    all[at]
-      == if at < reports.size {
-        cite_held(reports[at])
-      } else {
-        offered[at - reports.size].cited(at - reports.size)
-      }
-  }
-
-  prove every later in 0..reports.size {
-    every earlier in 0..later { reports[earlier].id.number < reports[later].id.number }
-  }
 }
 
 spec fn is_on_loop(steps: [CitedStep], origin: Origin) -> Bool {
@@ -219,10 +205,6 @@ proof fn parts_make_the_whole(
   require every step in steps { sequence.would_have([], offered, step.report) }
   require agrees_on_loop(entries, steps, left_out), agrees_off_loop(entries, all, steps)
   claim sequence.allows_without(offered, left_out, entries)
-
-  prove every report in all {
-    report.origin == left_out or entries.total(report.range) == report.total
-  }
 }
 
 // Whether a map has just those of a loop's reports without which the rest agree with some others,
@@ -361,10 +343,7 @@ proof fn entries_follow_loop(entries: Entries, steps: [CitedStep], wrong: Int, c
   claim entries.running_total(stop(steps, count)) - entries.running_total(stop(steps, 0))
     == sum_to(steps, count) + if wrong < count { miss } else { 0 }
 
-  if count > 0 {
-    entries_follow_loop(entries, steps, wrong, count - 1)
-    step_leads_on(steps, count - 1)
-  }
+  if count > 0 { entries_follow_loop(entries, steps, wrong, count - 1) }
 }
 
 proof fn wrong_step_fits_all(
@@ -385,7 +364,6 @@ proof fn wrong_step_fits_all(
   prove stop(steps, steps.size) == stop(steps, 0)
   prove every at in 0..stretches.size { fits(stretches, excess_of(steps), wrong, at) } by {
     spec first = stretches[at].first
-    prove is_stretch(others.groups, steps, at + 1, stretches[at])
     spec (a, b) = (stop(steps, first), stop(steps, at + 1))
     entries_follow_loop(entries, steps, wrong, first)
     entries_follow_loop(entries, steps, wrong, at + 1)
@@ -426,9 +404,9 @@ proof fn stretches_match_levels(
   if a > 0 {
     prove is_stretch(groups, steps, a, stretches[a - 1])
       and fits(stretches, excess_of(steps), wrong, a - 1)
+
+    // Each begins where the loop first comes to that group.
     prove stretches[a - 1].first == stretches[b - 1].first
-  } else {
-    prove stretches[b - 1].first == 0
   }
 }
 
@@ -479,8 +457,6 @@ proof fn fitting_step_may_be_wrong(
   } by {
     step_leads_on(steps, at)
   }
-
-  prove others.allows(entries) and agrees_on_loop(entries, steps, steps[wrong].report.origin)
 }
 
 // Whether a map has the corrected totals of some steps, and nothing else.
