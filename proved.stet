@@ -1,8 +1,8 @@
 // Laws about several calls. Each is a function that makes those calls as a user would, and is only
 // here for its proof.
-import ./totals { Entries, Range, ReportId, Sequence }
+import ./totals { Entries, Offer, Range, ReportId, Sequence }
 
-pub type Change = add(Range, Int, Text) | withdraw(ReportId)
+pub type Change = add(Range, Int, Text) | withdraw(ReportId) | revise(List<ReportId>, List<Offer>)
 
 // A withdrawn report's id is never given again, so withdrawing it a second time can't remove
 // someone else's report, whatever has happened in between.
@@ -16,6 +16,7 @@ pub fn withdraw_twice(edit sequence: Sequence, id: ReportId, changes: [Change]) 
     match change {
       :add(range, total, source) => _ = sequence.add(range, total, source) catch _ { continue }
       :withdraw(other) => _ = sequence.withdraw(other)
+      :revise(withdrawn, added) => _ = sequence.revise(withdrawn, added) catch _ { continue }
     }
   }
 
@@ -33,6 +34,25 @@ pub fn add_and_withdraw(edit sequence: Sequence, range: Range, total: Int, asked
   _ = sequence.withdraw(id)
   proof sequence.depends_only_on_reports(before, asked)
   sequence.total(asked) == answer
+}
+
+// A revision that withdraws any one held suspect and adds the offered reports is accepted, and that
+// suspect's range then has the total that it should have read.
+pub fn correct_suspect(edit sequence: Sequence, offered: [Offer], pick: Int) -> Bool {
+  claim result
+
+  spec before = sequence
+  :suspects(suspects) = sequence.suspects(offered) else return true
+  suspect = suspects.get(pick) else return true
+  :held(id) = suspect.report.origin else return true
+  prove before.is_suspect(offered, suspect)
+  prove every entries: Entries {
+    before.would_allow([id], offered, entries) == before.allows_without(offered, :held(id), entries)
+  }
+
+  _ = sequence.revise([id], offered) catch _ { return false }
+  proof forced_total_is_known(sequence, suspect.report.range, suspect.should_read)
+  sequence.total(suspect.report.range) == suspect.should_read
 }
 
 // Whatever the suggested measurement reads, it's accepted, and the total is then known.
@@ -83,6 +103,20 @@ pub fn measure_for_values(
 spec fn has_measured(before: Sequence, after: Sequence, ranges: [Range], readings: [Int]) -> Bool {
   every entries: Entries {
     after.allows(entries) == (before.allows(entries) and entries.reads(ranges, readings))
+  }
+}
+
+proof fn forced_total_is_known(sequence: Sequence, range: Range, total: Int) {
+  require every entries: Entries {
+    if sequence.allows(entries) { entries.total(range) == total }
+  }
+
+  claim sequence.total(range) is some(known) and known == total
+
+  sequence.is_consistent()
+  prove if sequence.total(range) is none {
+    (any entries: Entries { sequence.allows(entries) and entries.total(range) == 0 })
+      and any entries: Entries { sequence.allows(entries) and entries.total(range) == 1 }
   }
 }
 

@@ -242,7 +242,11 @@ pub spec fn Sequence.is_refused_by(
   if added.get(conflict.place) != conflict.refused { return false }
   spec (earlier, range) = (added[..conflict.place], conflict.refused.range)
   conflict.implied_total != conflict.refused.total
-    and conflict.implied_total == conflict.steps.sum(step => step.amount())
+    and conflict.implied_total == conflict.steps.sum(step => if step.sign is :plus {
+      step.report.total
+    } else {
+      -step.report.total
+    })
     and @would_link(withdrawn, earlier, range, conflict.steps)
     and (every steps: List<CitedStep> {
       if @would_link(withdrawn, earlier, range, steps) { steps.size >= conflict.steps.size }
