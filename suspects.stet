@@ -70,6 +70,7 @@ pub fn Sequence.suspects(self, offered: [Offer]) -> Diagnosis {
   if suspects.is_empty() { :no_single_mistake } else { :suspects(suspects) }
 }
 
+// Returns the reports that have a correction, in the order of their list.
 fn suspects_among(all: [Citation], corrections: Map<Origin, i128>) -> List<Suspect> {
   proved require are_in_order(all)
   claim every suspect in result {

@@ -43,24 +43,22 @@ spec fn is_faulty_loop(steps: [CitedStep]) -> Bool {
 // A chain that used a report twice would come to one boundary twice, and could be cut short there.
 proof fn shortest_chain_has_no_repeat(
   sequence: Sequence,
-  added: [Offer],
-  range: Range,
-  steps: [CitedStep],
+  offered: [Offer],
+  conflict: RevisionConflict,
   earlier: Int,
   later: Int,
 ) {
-  require sequence.would_link([], added, range, steps), 0 <= earlier < later < steps.size
-  require every others: List<CitedStep> {
-    if sequence.would_link([], added, range, others) { others.size >= steps.size }
-  }
+  spec (steps, range) = (conflict.steps, conflict.refused.range)
 
-  require steps.size <= 1 << 56
+  require sequence.is_refused_by([], offered, conflict), 0 <= earlier < later < steps.size
+
   claim steps[earlier].report.origin != steps[later].report.origin
 
   if steps[earlier].report.origin == steps[later].report.origin {
     spec resume = if steps[earlier].sign == steps[later].sign { later } else { later + 1 }
     spec shorter = steps[..earlier] + steps[resume..]
     prove is_cited_chain(shorter, range.start, range.end)
+    prove sequence.would_link([], offered[..conflict.place], range, shorter)
   }
 }
 
@@ -83,14 +81,7 @@ proof fn conflict_closes_a_loop(
       conflict.steps[earlier].report.origin != conflict.steps[later].report.origin
     }
   } by {
-    shortest_chain_has_no_repeat(
-      sequence,
-      offered[..conflict.place],
-      conflict.refused.range,
-      conflict.steps,
-      earlier,
-      later,
-    )
+    shortest_chain_has_no_repeat(sequence, offered, conflict, earlier, later)
   }
 
   // The chain has only reports from earlier in the list, so the refused one isn't in it.
