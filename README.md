@@ -1,5 +1,5 @@
 # totals
-A sequence of unknown whole numbers that's known only by reports of its totals over ranges, such as meter readings and overlapping bills. It works out which other totals and single values follow, shows the reports that imply them, refuses a report that contradicts the rest, and suggests what to measure next.
+A sequence of unknown whole numbers that's known only by reports of its totals over ranges, such as meter readings and overlapping bills. It works out which other totals and single values follow, shows the reports that imply them, refuses a report that contradicts the rest, finds which one may be the mistake, and suggests what to measure next.
 
 Add it to a Stet project with `stet add PATH/TO/THIS/FOLDER local/totals`.
 
@@ -33,6 +33,54 @@ bill reports 0..14 = 140, but it's already known that 0..14 = 113
 ```
 demo/main.stet is a longer example.
 
+## Finding and correcting a mistake
+A conflict's chain may be long, and have reports in it that others confirm. Offer the refused reports to `suspects`, which leaves only those that could be the one mistake. Each further report may narrow them down. Then correct the mistake with `revise`, which happens whole or not at all.
+
+```stet
+import local/totals { Offer, Range, RevisionConflict, Sequence }
+
+fn main() {
+  var days = Sequence()
+  _ = days.add(Range(0, 7), 70, "first week")
+  _ = days.add(Range(5, 14), 95, "landlord")
+  note = days.add(Range(5, 7), 52, "note")
+
+  // Adding either of these would be refused.
+  bill = Offer { range: Range(0, 14), total: 140, source: "bill" }
+  photo = Offer { range: Range(0, 5), total: 45, source: "photo" }
+  Console.print("{days.suspects([bill])}")
+  match days.suspects([bill, photo]) {
+    :all_agree => Console.print("there's nothing to correct")
+    :no_single_mistake => Console.print("more than one report is wrong")
+    :suspects(suspects) => for suspect in suspects { Console.print("check {suspect.report}") }
+  }
+
+  // The first correction has a slip of its own, so it changes nothing.
+  for total in [26, 25] {
+    reread = Offer { range: Range(5, 7), total, source: "note, reread" }
+    ids = days.revise([note], [bill, photo, reread]) catch RevisionConflict(conflict) {
+      Console.print("{conflict}")
+      continue
+    }
+
+    Console.print("added ids {ids.map(id => id.number)}")
+  }
+}
+```
+```text
+the reports disagree, and these are the suspects
+  id 1: 0..7 = 70 (first week) should have read 97
+  id 2: 5..14 = 95 (landlord) should have read 122
+  id 3: 5..7 = 52 (note) should have read 25
+  1st offered: 0..14 = 140 (bill) should have read 113
+check id 1: 0..7 = 70 (first week)
+check id 3: 5..7 = 52 (note)
+3rd offered: 5..7 = 26 (note, reread) is refused, since the others give 5..7 = 25
+  - 2nd offered: 0..5 = 45 (photo)
+  + id 1: 0..7 = 70 (first week)
+added ids [4, 5, 6]
+```
+
 ## Calls
 `Range(start, end)` includes `start` and leaves out `end`, so `Range(0, 7)` is seven entries. It fails with `BackwardRange` if `end < start`. Entries may have any sign. You report a total as an Int, and get one back as an i128, so a sum of large reports is still exact.
 
@@ -40,6 +88,8 @@ demo/main.stet is a longer example.
 |-|-|
 | `add(range, total, source)` | Records a report and returns its id. If it contradicts the others, it fails with a `Conflict`, whose `implied` is the explanation of the other total. |
 | `withdraw(id)` | Removes a report and returns it, or returns none if it isn't held. |
+| `suspects(offered)` | Takes a list of `Offer { range, total, source }`, and changes nothing. Returns `:all_agree`, `:no_single_mistake` or `:suspects(list)`. A suspect is a `report` without which all the others agree, with the total that it `should_read`. Held ones come first, in the order they were added, and then offered ones in yours. |
+| `revise(withdrawn, added)` | Withdraws a list of ids, then adds a list of offers in order, and returns their ids. It fails with `NotHeld` for the first `id` that isn't held. Otherwise it fails with a `RevisionConflict` for the first offer that's `refused`, which has its `place`, the `implied_total` and the `steps` of a shortest chain. A failure changes nothing. |
 | `explain(range)` | Returns the `total` and the `steps` that imply it, or none if it's unknown. Each step has a `report` and a `sign`, and no fewer reports would do. |
 | `total(range)`, `value(index)` | Return just the number, or none if it's unknown. |
 | `known_totals()` | Lists the known ranges that can't be cut into two known ones. Every other known range is made of these. |
@@ -47,6 +97,8 @@ demo/main.stet is a longer example.
 | `suggest_for_total(range)` | Returns the shortest single measurement that would settle the range's total, or none if that's known. It may lie outside the range. |
 | `suggest_for_values(range, limit)` | Lists as few single entries to measure as would settle every entry in the range, up to the limit. |
 | `report(id)`, `reports()` | Return one report, or all of them in the order they were added. |
+
+The report in a suspect, or in a step of a `RevisionConflict`, is a `Citation { origin, range, total, source }`. Its origin is `:held(id)` or `:offered(place)`. A place is an index of your list, so place 0 prints as "1st offered".
 
 ## Speed
 Memory depends on the number of reports, and not on how wide their ranges are. `total` and `value` take constant time. `explain`, `withdraw` and a refusal search the reports around their range, which at worst is all of them. An `add` that joins two sets of linked reports visits all of the smaller set. `suggest_for_total` and the three lists of what's held or known look at every report's boundaries.
@@ -60,10 +112,12 @@ Repeating a worst case for every report takes quadratic time. These were measure
 | Withdraw and replace each report in turn, when they lie end to end and none overlap | 0.8 s | 83 s |
 | Withdraw one of two series of meter readings, which count from different starts | 0.2 s | 26 s |
 
-To replace many reports, withdraw them all before you add the new ones. The larger size of the first job then takes 0.03 s.
+So make many corrections in one `revise`. At the larger size, each of those jobs then takes 0.02 s or less.
+
+`revise` and `suspects` work on a copy of the sequence, and take about as long as adding all the reports again, however short their lists are. With 35,040 reports, finding that every one is a suspect took 0.04 s, and the slowest shape that was tried took 0.2 s. With a million, the calls took from 0.5 to 7 s, and the peak was 1.1 GB. test/corrections.stet prints such times.
 
 ## What's proved
-These hold after any additions and withdrawals, at any boundaries.
+These hold after any additions, withdrawals and revisions, at any boundaries.
 
 **Totals**
 - A total or a value that's given is the same in every sequence that agrees with the reports.
@@ -77,6 +131,19 @@ These hold after any additions and withdrawals, at any boundaries.
 - Totals depend only on the reports that are held now, so withdrawing a report undoes adding it.
 - Ids count up from 1, and none is given again. Withdrawing a report a second time removes nothing, whatever came in between.
 
+**Suspects**
+- The answer is that all agree exactly when some sequence agrees with all the held and offered reports.
+- If they disagree and just one is wrong, it's among the suspects. So "no single mistake" is only said when leaving out any one report wouldn't do.
+- Each suspect is a held or an offered report, and leaving it out makes all the rest agree. What it should have read is the only total that they allow for its range.
+- The list of suspects is in order, has no repeats and isn't empty.
+- A revision that withdraws a held suspect and adds the offered reports is accepted, and the suspect's range then has the total that it should have read.
+
+**Revisions**
+- A revision that fails leaves the sequence identical to what it was.
+- One that succeeds holds the reports that weren't withdrawn, and the new ones under the next ids in order, and no others. It returns those ids.
+- If an id isn't held, it fails and names the first such id. Otherwise it fails only at the first new report that contradicts those that would have stayed and the new ones before it.
+- That conflict's chain has only such reports, with the new ones given by their place. It adds up to the total that they imply, and no such chain is shorter.
+
 **Lists**
 - `reports` has exactly the reports that are held, `known_values` the entries that are known, and `known_totals` the known ranges that aren't empty and can't be cut into two known ones. Each list is in order and has no repeats, and its numbers are right.
 
@@ -87,7 +154,7 @@ These hold after any additions and withdrawals, at any boundaries.
 - If there are fewer of them than the limit, they settle every entry of the range. Otherwise they settle every entry up to the last of them.
 
 **Finishing**
-- Every call ends. The only panic is the one in limits.stet, and only `add` and `withdraw` can reach it.
+- Every call ends. The only panic is the one in limits.stet, and only `add`, `withdraw`, `revise` and `suspects` can reach it.
 
 proved.stet has the laws that take several calls, such as measuring what's suggested and then asking again.
 
@@ -96,13 +163,14 @@ proved.stet has the laws that take several calls, such as measuring what's sugge
 - Your own code panics if it passes a negative limit, or writes a backward range as `Range { start, end }`. For a range from input, call `Range(start, end)`, which fails instead.
 - That panic is a check at run time that a sequence's counters and stored running totals still fit their types. By an estimate, it takes 2^61 steps of work to fail. That it doesn't fail sooner is only tested, with up to 200,000 reports.
 - `stet add` reports that call of `panic`, and one unproved guard. The guard is on a search's count of links, and the claims prove that it never fails.
-- A project that imports the package proves its claims about panics again when it's first released, which takes some 20 s.
+- A project that imports the package proves its claims about panics again when it's first released, which takes some 30 s. `stet prove deps` proves all the claims there, and slow/prove-deps.sh tries that.
 
 ## What's only tested
-Random histories are compared with Gaussian elimination. Each uses eight boundaries, which may be negative, far apart or at either end of the Ints. test/large.stet runs up to 200,000 reports, and test/import.sh tries the example above in a new project. Those and the examples cover the rest:
+Random histories are compared with Gaussian elimination. Each uses eight boundaries, which may be negative, far apart or at either end of the Ints. Suspects are compared with leaving out each report in turn. test/large.stet runs up to 200,000 reports, test/corrections.stet finds suspects and makes revisions among 35,040, and test/import.sh tries the two examples above in a new project. Those and the examples cover the rest:
 - No smaller set of reports implies a total than its shortest chain.
 - No fewer measurements would settle a range's values, and a lower limit gives the start of the same list.
-- A sequence stores no boundaries once its last report is withdrawn.
-- The printed text of explanations and conflicts is right, and has one line for each step, whatever is in the labels.
+- After a revision, ties between equally short chains fall just as they would after the single calls.
+- A sequence stores no boundaries once its last report is withdrawn, and a revision drops those that it leaves unused.
+- The printed text of explanations, conflicts and suspects is right, and has one line for each step or suspect, whatever is in the labels.
 
-The times and the memory under Speed were measured, and no test holds the code to them.
+The times and the memory under Speed were measured, and no test holds the code to them. But test/corrections.stet fails if one of its calls takes over 5 s in a development build.
