@@ -41,14 +41,9 @@ pub fn add_and_withdraw(edit sequence: Sequence, range: Range, total: Int, asked
 pub fn correct_suspect(edit sequence: Sequence, offered: [Offer], pick: Int) -> Bool {
   claim result
 
-  spec before = sequence
   :suspects(suspects) = sequence.suspects(offered) else return true
   suspect = suspects.get(pick) else return true
   :held(id) = suspect.report.origin else return true
-  prove before.is_suspect(offered, suspect)
-  prove every entries: Entries {
-    before.would_allow([id], offered, entries) == before.allows_without(offered, :held(id), entries)
-  }
 
   _ = sequence.revise([id], offered) catch _ { return false }
   proof forced_total_is_known(sequence, suspect.report.range, suspect.should_read)
@@ -114,10 +109,6 @@ proof fn forced_total_is_known(sequence: Sequence, range: Range, total: Int) {
   claim sequence.total(range) is some(known) and known == total
 
   sequence.is_consistent()
-  prove if sequence.total(range) is none {
-    (any entries: Entries { sequence.allows(entries) and entries.total(range) == 0 })
-      and any entries: Entries { sequence.allows(entries) and entries.total(range) == 1 }
-  }
 }
 
 proof fn settled_total_is_known(

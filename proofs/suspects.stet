@@ -58,7 +58,6 @@ proof fn shortest_chain_has_no_repeat(
     spec resume = if steps[earlier].sign == steps[later].sign { later } else { later + 1 }
     spec shorter = steps[..earlier] + steps[resume..]
     prove is_cited_chain(shorter, range.start, range.end)
-    prove sequence.would_link([], offered[..conflict.place], range, shorter)
   }
 }
 
