@@ -8,12 +8,13 @@ pub module
 must only panic explicitly
 must terminate
 
-part revision, suspects, proofs/revision, proofs/suggestions, proofs/suspects, proofs/totals
+part revision, saving, suspects, proofs/revision, proofs/suggestions, proofs/suspects, proofs/totals
 
 import printf { replace_control_chars }
 import ./citation as citations { cite_held, is_cited_chain }
 import ./entries as meaning { chain_implies_total }
 import ./groups { Group, Groups }
+import ./labels { quote }
 import ./limits { worn_out }
 import ./network { Network, Reached, keys_of }
 import ./report as reports { is_chain }
