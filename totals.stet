@@ -14,7 +14,7 @@ import printf { replace_control_chars }
 import ./citation as citations { cite_held, is_cited_chain }
 import ./entries as meaning { chain_implies_total }
 import ./groups { Group, Groups }
-import ./labels { quote }
+import ./labels { quote, unquote }
 import ./limits { worn_out }
 import ./network { Network, Reached, keys_of }
 import ./report as reports { is_chain }

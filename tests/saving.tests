@@ -1,5 +1,5 @@
-import totals { Range, Sequence }
-import ./corrections { id, the_three }
+import totals { Conflict, LoadError, Range, Report, Sequence, Sign, Step }
+import ./corrections { id, offer, the_three }
 
 const three_saved = """
   sequence known by totals, layout 1
@@ -38,4 +38,165 @@ test "the text has the held reports in order, and counts the ids of withdrawn on
 test "labels don't change the number of lines" {
   plain = labeled(awkward_labels.map(_ => "a"))
   expect labeled(awkward_labels).save().lines().size == plain.save().lines().size
+}
+
+fn reloaded(days: Sequence) -> Sequence { Sequence.load(days.save()) }
+
+fn held_numbers(days: Sequence) -> List<Int> { days.reports().map(report => report.id.number) }
+
+fn chain(steps: [Step]) -> List<(Sign, Int)> {
+  steps.map(step => (step.sign, step.report.id.number))
+}
+
+test "a reloaded sequence explains, refuses, finds suspects and takes more reports" {
+  var days = reloaded(the_three())
+  expect days.reports() == the_three().reports()
+  expect days.explain(Range(0, 14)) is some(answer)
+    and answer.total == 113
+    and chain(answer.steps) == [(:plus, 1), (:minus, 3), (:plus, 2)]
+  expect days.add(Range(0, 14), 140, "bill") fails Conflict { implied, .. }
+    and implied == days.explain(Range(0, 14))
+  expect days.suspects([offer(0, 14, 140)]) is :suspects(suspects)
+    and suspects.map(suspect => (suspect.report.origin, suspect.should_read))
+      == [(:held(id(1)), 97), (:held(id(2)), 122), (:held(id(3)), 25), (:offered(0), 113)]
+  expect days.add(Range(14, 15), 9, "next") == id(4)
+  expect days.total(Range(0, 15)) == 122
+}
+
+test "the reports after a withdrawn one keep their ids" {
+  var days = the_three()
+  _ = days.withdraw(id(2))
+  days = reloaded(days)
+  expect held_numbers(days) == [1, 3]
+  expect days.report(id(3)) == Report { id: id(3), range: Range(5, 7), total: 52, source: "note" }
+  expect days.total(Range(0, 5)) == 18 and days.total(Range(0, 14)) is none
+  expect days.suggest_for_total(Range(0, 14)) == Range(7, 14)
+  expect days.withdraw(id(2)) is none
+  expect held_numbers(days) == [1, 3]
+}
+
+test "a withdrawn id isn't given again after a reload, even if it was the last" {
+  var days = the_three()
+  _ = days.revise(each([id(3)], [id(3), id(2)], [id(1), id(2), id(3)]), [])
+  days = reloaded(days)
+  expect days.add(Range(20, 21), 1, "next") == id(4)
+  expect days.withdraw(id(3)) is none
+}
+
+test "a revision survives two reloads, with the report that the others imply" {
+  var days = the_three()
+  _ = days.revise([id(3)], [offer(0, 14, 140), offer(5, 7, 25)])
+  days = reloaded(reloaded(days))
+  expect held_numbers(days) == [1, 2, 4, 5]
+  _ = days.withdraw(id(5))
+  expect days.explain(Range(5, 7)) is some(answer)
+    and answer.total == 25
+    and chain(answer.steps) == [(:plus, 2), (:minus, 4), (:plus, 1)]
+}
+
+test "every label comes back exactly" {
+  expect reloaded(labeled(awkward_labels)).reports().map(report => report.source) == awkward_labels
+}
+
+test "the furthest boundaries, the lowest totals and an empty range come back" {
+  (lowest, highest) = (Int.min_value(), Int.max_value())
+  var days = Sequence()
+  _ = days.revise([], [offer(lowest, 0, lowest), offer(0, highest, lowest), offer(4, 4, 0)])
+  expect reloaded(days).reports() == days.reports() and held_numbers(days) == [1, 2, 3]
+  expect reloaded(days).total(Range(lowest, highest)) == -18446744073709551616
+}
+
+test "a fresh sequence reloads as one" {
+  var days = reloaded(Sequence())
+  expect days.reports().is_empty() and days.total(Range(0, 1)) is none
+  expect days.add(Range(0, 1), 1, "first") == id(1)
+}
+
+test "a text still loads once an editor has changed its line breaks or added a byte order mark" {
+  text = each(three_saved.replace("\n", "\r\n"), "\u{feff}" + three_saved, three_saved.trim_end())
+  expect Sequence.load(text).save() == three_saved
+}
+
+expect Sequence.load("") fails LoadError { line: 1, problem: :cut_short }
+expect Sequence.load("hello") fails LoadError { line: 1, problem: :bad_heading }
+
+test "a text that's cut short fails on the line where it stops" {
+  text = each(three_saved, Sequence().save(), labeled(awkward_labels + awkward_labels).save())
+  for size in 0..text.size - 1 {
+    cut = text.first_bytes(size)
+    expect Sequence.load(cut) fails LoadError { line, problem: :cut_short }
+      and line == cut.count("\n") + 1
+  }
+}
+
+fn failure_of(lines: [Str]) -> Text {
+  _ = Sequence.load(lines.join("\n") + "\n") catch error { return "{error}" }
+  "loaded"
+}
+
+// What's printed when one line of the three's text is replaced.
+fn failure_with(line: Int, replacement: Str) -> Text {
+  var lines = three_saved.lines()
+  lines[line - 1] = replacement
+  failure_of(lines)
+}
+
+test "a line that isn't in the layout is named" {
+  line = each(1..7)
+  expect failure_with(line, each("hello", "")).starts_with("line {line}: expected ")
+}
+
+test "a report's line needs all its parts, and numbers that fit an Int" {
+  line = each(
+    "hello",
+    `id 2 5..14 = 95 "a"`,
+    `id 2: 5.14 = 95 "a"`,
+    `id 2: 5...14 = 95 "a"`,
+    `id 2: 5..14 95 "a"`,
+    `id 2: 5..14 = 9.5 "a"`,
+    `id 2: 5..14 = 95`,
+    `id two: 5..14 = 95 "a"`,
+    `id 2: 5..14 = 9223372036854775808 "a"`,
+    `id 2: -9223372036854775809..14 = 95 "a"`,
+  )
+
+  expect failure_with(4, line)
+    == `line 4: expected a report, as in id 1: 0..7 = 70 "label", or the end line`
+}
+
+expect failure_with(1, "sequence known by totals, layout 2")
+  == `line 1: expected the heading "sequence known by totals, layout 1"`
+
+expect failure_with(2, "ids given: -1")
+  == `line 2: expected the number of ids given, as in "ids given: 3"`
+
+expect failure_with(2, "ids given: 2") == "line 5: id 3 is above the number of ids given"
+
+expect failure_with(3, `id 0: 0..7 = 70 "a"`)
+  == "line 3: id 0 is out of order, since ids have to rise from 1"
+
+expect failure_with(4, `id 1: 5..14 = 95 "a"`)
+  == "line 4: id 1 is out of order, since ids have to rise from 1"
+
+expect failure_with(4, `id 2: 14..5 = 95 "a"`) == "line 4: the range 14..5 ends before it starts"
+
+expect failure_with(4, `id 2: 5..14 = 95 "a" b`)
+  == "line 4: the label isn't in quotes, or has a bad escape or a stray quotation mark"
+
+test "a lost line, or a second text after the first, doesn't go unnoticed" {
+  lines = three_saved.lines()
+  expect failure_of(lines[..3] + lines[4..])
+    == "line 5: the end line says 3 held, but the text has 2"
+  expect failure_of(lines + lines) == "line 7: there's more text after the end line"
+  expect failure_of(lines[..5]) == "line 6: the text stops before its end line is complete"
+}
+
+test "reports that contradict each other don't load" {
+  expect failure_with(5, `id 3: 0..7 = 71 "typo"`).lines() == [
+    "line 5: typo reports 0..7 = 71, but it's already known that 0..7 = 70",
+    "  + 0..7 = 70 (first week)",
+  ]
+
+  expect failure_with(3, `id 1: 4..4 = 1 "empty"`)
+    == "line 3: empty reports 4..4 = 1, but it's already known that 4..4 = 0"
 }
