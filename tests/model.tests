@@ -415,3 +415,26 @@ test "if just one report is wrong, it's a suspect, and correcting it settles the
     expect sequence.total(suspect.report.range) == suspect.should_read
   }
 }
+
+test "a loaded sequence answers as the one that was saved, and goes on like it" (_seed: u8) {
+  var trial = Trial { layout: sim.one_of(layouts) }
+  for _ in 0..3 {
+    for offer in trial.draw_offers(6) { trial.add(offer.range, offer.total) }
+    for _ in 0..Sim.below(4) { trial.act(:withdraw(u8(Sim.below(256)))) }
+    saved = trial.sequence
+    loaded = Sequence.load(saved.save())
+    trial.sequence = loaded
+
+    trial.check_answers()
+    expect loaded.save() == saved.save() and next_id(loaded) == next_id(saved)
+    expect loaded.known_totals() == saved.known_totals()
+    offered = trial.draw_offers(4)
+    expect loaded.suspects(offered) == saved.suspects(offered)
+    for range in trial.all_ranges() {
+      expect loaded.suggest_for_total(range) == saved.suggest_for_total(range)
+      expect loaded.suggest_for_values(range, 9) == saved.suggest_for_values(range, 9)
+    }
+
+    trial.revise(trial.held.first_items(1).map(report => report.id), offered)
+  }
+}

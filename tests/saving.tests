@@ -1,4 +1,5 @@
-import totals { Conflict, LoadError, Range, Report, Sequence, Sign, Step }
+import sim
+import totals { Conflict, LoadError, Offer, Range, Report, Sequence, Sign, Step }
 import ./corrections { id, offer, the_three }
 
 const three_saved = """
@@ -199,4 +200,31 @@ test "reports that contradict each other don't load" {
 
   expect failure_with(3, `id 1: 4..4 = 1 "empty"`)
     == "line 3: empty reports 4..4 = 1, but it's already known that 4..4 = 0"
+}
+
+test "any reports come back, and no start of their text loads" (offers: [Offer; 3]) {
+  var days = Sequence()
+  for offer in offers {
+    _ = days.add(offer.range, offer.total, offer.source) catch _ { continue }
+  }
+
+  text = days.save()
+  expect Sequence.load(text).reports() == days.reports()
+  for size in 0..text.size - 1 {
+    expect Sequence.load(text.first_bytes(size)) fails LoadError { problem: :cut_short, .. }
+  }
+}
+
+test "a damaged text is refused at or after the damage, or still has all its reports" (
+  noise: Text,
+) {
+  start = Sim.below(three_saved.size)
+  end = min(start + Sim.below(4), three_saved.size)
+  text = three_saved[..start] + sim.one_of([noise, "", "1", "-", "\n", "\""]) + three_saved[end..]
+  days = Sequence.load(text) catch error {
+    expect three_saved[..start].count("\n") < error.line <= text.count("\n") + 1
+    return
+  }
+
+  expect days.reports().size == 3 and reloaded(days).reports() == days.reports()
 }
