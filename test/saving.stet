@@ -1,0 +1,69 @@
+// Saves and loads large sets of reports, checks what comes back and prints the times. An argument
+// gives the number of reports.
+import random
+import totals { LoadError, Range, ReportId, Sequence }
+
+// A year of quarter hours.
+const default_count = 35_040
+
+// A call should take under a second at that size. This leaves room for a development build on a
+// busy machine.
+const time_limit = 5s
+
+fn check(holds: Bool, what: Str) {
+  if not holds { panic("wrong {what}") }
+}
+
+fn timed<T>(name: Str, count: Int, work: fn() -> T) -> T {
+  start = Clock.monotonic()
+  answer = work()
+  time = Clock.monotonic() - start
+  Console.print("{name}: {time.ms()} ms")
+  if count == default_count and time > time_limit { panic("too slow: {name}") }
+  answer
+}
+
+fn between(a: Int, b: Int) -> Range { Range { start: min(a, b), end: max(a, b) } }
+
+// Reports a sequence whose entries are all 10, and returns it once it's been saved and loaded.
+fn reloaded(shape: Str, ranges: [Range], label: Str = "meter") -> Sequence {
+  var days = Sequence()
+  for range in ranges {
+    _ = days.add(range, 10 * (range.end - range.start), label) catch e { panic("{e}") }
+  }
+
+  text = timed("{shape}, save", ranges.size, () => days.save())
+  loaded = timed("{shape}, load", ranges.size, () => Sequence.load(text) catch e { panic("{e}") })
+  check(loaded.reports() == days.reports(), "reports")
+  check(loaded.known_totals() == days.known_totals(), "totals")
+
+  cut = text.first_bytes(text.size - 2)
+  _ = Sequence.load(cut) catch error {
+    check(error == LoadError { line: ranges.size + 3, problem: :cut_short }, "failure")
+    return loaded
+  }
+
+  panic("a text that was cut short loaded")
+}
+
+fn main() {
+  count = match Env.args() {
+    [number] => number.to_int() else panic("the argument has to be a number of reports")
+    else => default_count
+  }
+
+  entries = List.filled_by(count, at => between(at, at + 1))
+  days = reloaded("even entries, then odd", entries.sorted_by(range => range.start % 2))
+  check(days.total(between(0, count)) == 10 * count, "whole total")
+  first_odd = days.report(ReportId { number: count.ceil_div(2) + 1 })
+  check(first_odd?.range == between(1, 2) and first_odd?.total == 10, "first odd entry")
+
+  // Joining groups of equal sizes is the most work for `add`.
+  _ = reloaded("entries in pairs", entries.sorted_by(range => (range.end & -range.end)))
+  _ = reloaded("meter readings", List.filled_by(count, at => between(0, at + 1)))
+  _ = reloaded("long labels", entries, "Zähler 電気 \"\u{202e}\\\n".repeat(10))
+
+  var rng = random.new(1)
+  scattered = List.filled_by(count, _ => between(rng.below(count), rng.below(count)))
+  _ = reloaded("random ranges", scattered)
+}
