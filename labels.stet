@@ -1,14 +1,26 @@
 // Writes any label on one line, in quotes, and reads it back. The escapes are some of JSON's.
 
+part proofs/labels
+
 // Whatever could break the line or hide a part of it is escaped, and other characters stay legible.
 pub fn quote(label: Str) -> Text {
+  claim is_quoted(result, label)
+
   var text = "\""
-  for c in label.char_list() { add_escaped(edit text, c) }
+  chars = label.char_list()
+  for at, c in chars {
+    invariant utf8_chars(text) == [Int('"')] + escaped_all(utf8_chars(label)[..at])
+
+    add_escaped(edit text, c)
+  }
+
   text.push('"')
   text
 }
 
 fn add_escaped(edit text: Text, c: Char) {
+  claim utf8_chars(text) == utf8_chars(old text) + escaped(Int(c))
+
   code = Int(c)
   if escape_letter(c) is some(letter) {
     text.push('\\')
@@ -42,14 +54,36 @@ fn hex_digit(value: Int) -> Char {
 // Returns none unless all of the text is one label in quotes. It accepts a character that `quote`
 // would have escaped, so that old texts still load if more characters come to count as unsafe.
 pub fn unquote(text: Str) -> Text? {
+  claim every meant: Text {
+    if is_quoted(text, meant) { result == meant }
+  }
+
   chars = text.char_list()
   if chars.size < 2 or chars[0] != '"' or chars[chars.size - 1] != '"' { return none }
 
   var label = "", rest = chars[1..chars.size - 1]
   while not rest.is_empty() {
+    invariant every meant: Text {
+      if is_quoted(text, meant) {
+        is_partly_read(utf8_chars(meant), utf8_chars(label), codes(rest))
+      }
+    }
+
+    prove every meant: Text {
+      if is_quoted(text, meant) { next_is_read(utf8_chars(meant), utf8_chars(label), rest) }
+    } by {
+      one_more_is_read(meant, utf8_chars(label), rest)
+    }
+
     (c, width) = try read_char(rest)
     label.push_char(c)
     rest = rest[width..]
+  }
+
+  prove every meant: Text {
+    if is_quoted(text, meant) { label == meant }
+  } by {
+    all_is_read(meant, label)
   }
 
   label
@@ -57,6 +91,12 @@ pub fn unquote(text: Str) -> Text? {
 
 // Returns a label's next character, and how many characters it's written with.
 fn read_char(written: [Char]) -> (Char, Size)? {
+  claim every meant: Char {
+    if escaped(Int(meant)).is_prefix_of(codes(written)) {
+      result is some((found, width)) and found == meant and width == escaped(Int(meant)).size
+    }
+  }
+
   match written {
     ['\\', 'u', a, b, c, d, ..] => {
       high = (try a.to_digit(16)) * 16 + (try b.to_digit(16))
@@ -71,4 +111,11 @@ fn read_char(written: [Char]) -> (Char, Size)? {
     ['\\', ..] | ['"', ..] | [] => none
     [c, ..] => (c, 1)
   }
+}
+
+// The claims above are written in terms of these definitions.
+
+// Whether a text is the way that a label is written.
+pub spec fn is_quoted(text: [u8], label: [u8]) -> Bool {
+  is_utf8(text) and utf8_chars(text) == [Int('"')] + escaped_all(utf8_chars(label)) + [Int('"')]
 }
