@@ -2,7 +2,11 @@
 // here for its proof.
 import ./totals { Entries, Offer, Range, ReportId, Sequence }
 
-pub type Change = add(Range, Int, Text) | withdraw(ReportId) | revise(List<ReportId>, List<Offer>)
+pub type Change =
+  | add(Range, Int, Text)
+  | withdraw(ReportId)
+  | revise(List<ReportId>, List<Offer>)
+  | reload
 
 // A withdrawn report's id is never given again, so withdrawing it a second time can't remove
 // someone else's report, whatever has happened in between.
@@ -17,6 +21,7 @@ pub fn withdraw_twice(edit sequence: Sequence, id: ReportId, changes: [Change]) 
       :add(range, total, source) => _ = sequence.add(range, total, source) catch _ { continue }
       :withdraw(other) => _ = sequence.withdraw(other)
       :revise(withdrawn, added) => _ = sequence.revise(withdrawn, added) catch _ { continue }
+      :reload => sequence = Sequence.load(sequence.save()) catch _ { return false }
     }
   }
 
@@ -92,6 +97,31 @@ pub fn measure_for_values(
   })
 
   sequence.value(index) is not none
+}
+
+// Saved text always loads, with every held report under its own id and no others, and so with the
+// same totals.
+pub fn save_and_load(sequence: Sequence, id: ReportId, asked: Range) -> Bool {
+  claim result
+
+  loaded = Sequence.load(sequence.save()) catch _ { return false }
+  proof loaded.depends_only_on_reports(sequence, asked)
+  loaded.report(id) == sequence.report(id) and loaded.total(asked) == sequence.total(asked)
+}
+
+// Text that's been cut short never loads, unless it has only lost its final line break. Then it
+// loads with nothing missing.
+pub fn load_cut_text(sequence: Sequence, cut: Str, id: ReportId) -> Bool {
+  claim result
+
+  text = sequence.save()
+  if not text.starts_with(cut) { return true }
+  is_too_short = cut.size < text.size - 1
+  proof sequence.needs_no_final_break(text)
+  proof if is_too_short { sequence.cut_loses_end_line(text, cut.size) }
+  prove cut == text.bytes[..cut.size]
+  loaded = Sequence.load(cut) catch _ { return is_too_short }
+  not is_too_short and loaded.report(id) == sequence.report(id)
 }
 
 // Whether a sequence knows what it did before, and these readings, and nothing more.

@@ -98,6 +98,7 @@ fn Sequence.without(self, withdrawn: [ReportId]) -> Sequence {
 // Works out the groups of reports that agree, as if each were added in turn.
 fn groups_for(network: Network) -> Groups {
   proved require any entries: Entries { network_allows(network, entries) }
+  proved require every id, _ in network.reports { id.number >= 1 }
   claim levels_fit(network, result) and groups_are_joined(network, result)
 
   var groups = Groups(), so_far = Network()

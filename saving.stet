@@ -5,20 +5,55 @@ const heading = "sequence known by totals, layout 1"
 
 // Returns the sequence as text, with a line for each report that's held.
 pub fn Sequence.save(self) -> Text {
-  reports = @reports()
+  claim never panics
+  claim @is_saved_as(result) and has_whole_lines(result)
 
-  // The last id may have been withdrawn, and still mustn't be given again.
-  var text = "{heading}\nids given: {@last_id}\n"
-  for report in reports { text.add("{report_line(report)}\n") }
-
-  // This line shows that none of the text has been lost.
-  text.add("end ({reports.size} held)\n")
+  saved = Saved { last_id: @last_id, reports: @reports() }
+  text = write_saved(saved)
+  prove @is_listed_in(saved)
   text
 }
 
+fn write_saved(saved: Saved) -> Text {
+  claim are_lines_of(result.bytes.line_list(), saved) and has_whole_lines(result)
+
+  var text = ""
+  add_line(edit text, heading)
+
+  // The last id may have been withdrawn, and still mustn't be given again.
+  proof number_is_plain(saved.last_id)
+  add_line(edit text, "ids given: {saved.last_id}")
+  for at, report in saved.reports {
+    invariant has_whole_lines(text) and text.bytes.line_list().size == at + 2
+    invariant start_lines_of(text.bytes.line_list(), saved, at)
+
+    add_line(edit text, report_line(report))
+  }
+
+  // This line shows that none of the text has been lost.
+  proof number_is_plain(saved.reports.size)
+  add_line(edit text, "end ({saved.reports.size} held)")
+  text
+}
+
+fn add_line(edit text: Text, line: Str) {
+  proved require has_whole_lines(text) and is_one_line(line)
+  claim has_whole_lines(text)
+    and text.bytes.line_list() == (old text).bytes.line_list() + [line.bytes]
+
+  proof one_more_line(text, line)
+  text.add(line)
+  text.push('\n')
+}
+
 fn report_line(report: Report) -> Text {
+  claim is_line_of(result, report) and is_one_line(result)
+
   Report { id, range, total, source } = report
-  "id {id.number}: {range.start}..{range.end} = {total} {quote(source)}"
+  label = quote(source)
+  proof quoted_is_one_line(label, source)
+  proof numbers_are_plain(report)
+  "id {id.number}: {range.start}..{range.end} = {total} {label}"
 }
 
 // Why a text couldn't be loaded. Its lines count from 1.
@@ -62,9 +97,34 @@ pub LoadProblem is Shown {
 // Makes a sequence from a text that `save` returned. It fails at the first line that isn't in the
 // layout, and otherwise at the first report that contradicts those above it.
 pub fn Sequence.load(text: Str) -> Sequence fails LoadError {
-  saved = read_saved(text)
+  claim never panics except [worn_out]
+  claim every original: Sequence {
+    if original.is_saved_as(text) { succeeds and result.holds_the_same_as(original) }
+  } by {
+    original.is_consistent()
+  }
+
+  claim if succeeds { has_end_line(text) }
+
+  restore(read_saved(text))
+}
+
+fn restore(saved: Saved) -> Sequence fails LoadError {
+  proved require has_rising_ids(saved)
+  claim if any entries: Entries {
+    every report in saved.reports { entries.agree_with(report) }
+  } {
+    succeeds
+  }
+
+  claim if succeeds { result.is_listed_in(saved) }
+
   var sequence = Sequence()
   for at, report in saved.reports {
+    invariant sequence.last_id == if at == 0 { 0 } else { saved.reports[at - 1].id.number }
+    invariant every done in saved.reports[..at] { sequence.report(done.id) == done }
+    invariant every _, held in sequence.network.reports { saved.reports[..at].has(held) }
+
     // This skips the ids that were withdrawn, so that `add` gives the report its own.
     sequence.last_id = report.id.number - 1
     _ = sequence.add(report.range, report.total, report.source) catch Conflict(conflict) {
@@ -76,12 +136,19 @@ pub fn Sequence.load(text: Str) -> Sequence fails LoadError {
   sequence
 }
 
-// What a text says. Its ids rise from 1 to at most the last, but its reports may not agree.
+// What a text says, though its reports may not agree.
 data Saved { last_id: Int, reports: List<Report> }
 
 const first_report_line = 3
 
 fn read_saved(text: Str) -> Saved fails LoadError {
+  claim if succeeds { has_rising_ids(result) and has_end_line(text) }
+  claim every saved: Saved {
+    if has_rising_ids(saved) and are_lines_of(text.bytes.line_list(), saved) {
+      succeeds and result == saved
+    }
+  }
+
   read_lines(text.lines()) catch LoadError(error) {
     // Whatever follows the last line break may be just the start of a good line.
     last_line = text.count("\n") + 1
@@ -96,12 +163,29 @@ fn read_saved(text: Str) -> Saved fails LoadError {
 }
 
 fn read_lines(lines: [Str]) -> Saved fails LoadError {
+  spec written = lines.map(line => line.bytes)
+  claim if succeeds {
+    has_rising_ids(result) and lines.size >= 3 and is_end_line(lines[lines.size - 1])
+  }
+
+  claim every saved: Saved {
+    if has_rising_ids(saved) and are_lines_of(written, saved) { succeeds and result == saved }
+  }
+
   if line_at(lines, 1) != heading { fail LoadError { line: 1, problem: :bad_heading } }
   last_id = read_ids_given(line_at(lines, 2))
     else fail LoadError { line: 2, problem: :bad_ids_given }
 
   var reports = List<Report>()
   for line in first_report_line..lines.size + 1 {
+    invariant reports.size == line - first_report_line
+      and has_rising_ids(Saved { last_id, reports })
+    invariant every saved: Saved {
+      if has_rising_ids(saved) and are_lines_of(written, saved) {
+        last_id == saved.last_id and reports.is_prefix_of(saved.reports) and line <= lines.size
+      }
+    }
+
     if read_end(lines[line - 1]) is some(count) {
       if count != reports.size {
         fail LoadError { line, problem: :wrong_count(count, reports.size) }
@@ -129,15 +213,33 @@ fn line_at(lines: [Str], line: Size) -> Str fails LoadError {
 }
 
 fn read_ids_given(line: Str) -> Int? {
+  claim if result is some(count) { count >= 0 }
+  claim every count: Int {
+    if count >= 0 and line == ids_given_line(count) { result == count }
+  } by {
+    int_reads_back(count, 0)
+  }
+
   count = try (try line.strip_prefix("ids given: ")).to_int()
   if count >= 0 { count } else { none }
 }
 
 fn read_end(line: Str) -> Int? {
+  claim if result is not none { is_end_line(line) }
+  claim every count: Int {
+    if line == end_line(count) { result == count }
+  } by {
+    int_reads_back(count, 0)
+  }
+
   (try (try line.strip_prefix("end (")).strip_suffix(" held)")).to_int()
 }
 
 fn read_report(line: Str) -> Report fails LoadProblem {
+  claim every report: Report {
+    if is_line_of(line, report) { succeeds and result == report }
+  }
+
   var rest = line.strip_prefix("id ") else fail :bad_report
   number = read_number(edit rest, ": ")
   start = read_number(edit rest, "..")
@@ -150,7 +252,97 @@ fn read_report(line: Str) -> Report fails LoadProblem {
 
 // Takes a number, and the separator that follows it, off the start of a text.
 fn read_number(edit rest: Str, separator: Str) -> Int fails LoadProblem {
+  proved require separator.size > 0 and not is_in_numbers(separator[0])
+  claim every number: Int {
+    spec start = signed_decimal(number) + separator
+    if start.is_prefix_of(old rest) {
+      succeeds and result == number and rest == (old rest).bytes[start.size..]
+    }
+  } by {
+    number_ends_at(old rest, number, separator)
+    int_reads_back(number, 0)
+  }
+
   (digits, after) = rest.cut_text(separator)
   rest = after else fail :bad_report
   digits.to_int() else fail :bad_report
+}
+
+// The claims above are written in terms of these definitions.
+
+// Whether two sequences hold the same reports under the same ids, and would give the same id next.
+pub spec fn Sequence.holds_the_same_as(self, other: Sequence) -> Bool {
+  @ids_given() == other.ids_given() and every id: ReportId { @report(id) == other.report(id) }
+}
+
+// Whether a text has the lines that a sequence is saved as.
+pub spec fn Sequence.is_saved_as(self, text: [u8]) -> Bool {
+  any saved: Saved {
+    @is_listed_in(saved) and are_lines_of(text.line_list(), saved)
+  }
+}
+
+spec fn Sequence.is_listed_in(self, saved: Saved) -> Bool {
+  saved.last_id == @last_id
+    and has_rising_ids(saved)
+    and (every report in saved.reports { @report(report.id) == report })
+    and every _, report in @network.reports { saved.reports.has(report) }
+}
+
+spec fn has_rising_ids(saved: Saved) -> Bool {
+  spec reports = saved.reports
+  saved.last_id >= 0
+    and (every report in reports { 1 <= report.id.number <= saved.last_id })
+    and every at in 1..reports.size { reports[at - 1].id.number < reports[at].id.number }
+}
+
+spec fn are_lines_of(lines: [[u8]], saved: Saved) -> Bool {
+  spec count = saved.reports.size
+  lines.size == count + 3
+    and start_lines_of(lines, saved, count)
+    and lines[count + 2] == end_line(count)
+}
+
+// Whether some lines begin as the saved text does, up to this many reports.
+spec fn start_lines_of(lines: [[u8]], saved: Saved, count: Int) -> Bool {
+  0 <= count <= saved.reports.size
+    and lines.size >= count + 2
+    and lines[0] == heading
+    and lines[1] == ids_given_line(saved.last_id)
+    and every at in 0..count { is_line_of(lines[at + 2], saved.reports[at]) }
+}
+
+spec fn ids_given_line(count: Int) -> [u8] { "ids given: ".bytes + signed_decimal(count) }
+
+spec fn end_line(count: Int) -> [u8] { "end (".bytes + signed_decimal(count) + " held)" }
+
+spec fn is_line_of(line: [u8], report: Report) -> Bool {
+  spec start = before_label(report)
+  start.is_prefix_of(line) and is_quoted(line[start.size..], report.source)
+}
+
+spec fn before_label(report: Report) -> [u8] {
+  "id ".bytes
+    + signed_decimal(report.id.number)
+    + ": "
+    + signed_decimal(report.range.start)
+    + ".."
+    + signed_decimal(report.range.end)
+    + " = "
+    + signed_decimal(report.total)
+    + " "
+}
+
+// Whether every line ends with just a line feed.
+pub spec fn has_whole_lines(text: [u8]) -> Bool {
+  not text.has('\r') and (text.size == 0 or text[text.size - 1] == '\n')
+}
+
+// Whether a text's last line looks like an end line.
+pub spec fn has_end_line(text: [u8]) -> Bool {
+  text.line_list().last() is some(last) and is_end_line(last)
+}
+
+spec fn is_end_line(line: [u8]) -> Bool {
+  line.size > 0 and line[0] == 'e' and line[line.size - 1] == ')'
 }

@@ -8,13 +8,14 @@ pub module
 must only panic explicitly
 must terminate
 
-part revision, saving, suspects, proofs/revision, proofs/suggestions, proofs/suspects, proofs/totals
+part revision, saving, suspects
+part proofs/revision, proofs/saving, proofs/suggestions, proofs/suspects, proofs/totals
 
 import printf { replace_control_chars }
 import ./citation as citations { cite_held, is_cited_chain }
 import ./entries as meaning { chain_implies_total }
 import ./groups { Group, Groups }
-import ./labels { quote, unquote }
+import ./labels { is_quoted, quote, quoted_is_one_line, unquote }
 import ./limits { worn_out }
 import ./network { Network, Reached, keys_of }
 import ./report as reports { is_chain }
@@ -60,7 +61,8 @@ pub data KnownTotal { range: Range, total: i128 }
 pub data KnownValue { index: Int, value: i128 }
 
 pub type Sequence { network: Network, groups: Groups, last_id: Int }
-  claim every id, _ in @network.reports { id.number <= @last_id }
+  claim @last_id >= 0
+  claim every id, _ in @network.reports { 1 <= id.number <= @last_id }
   // An id that's been given stays given, whatever method is added later.
   claim every method { @last_id >= old @last_id }
   claim levels_fit(@network, @groups)

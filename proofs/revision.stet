@@ -16,6 +16,7 @@ proof fn next_report_fits(network: Network, so_far: Network, groups: Groups, rep
   spec (start, end) = (report.range.start, report.range.end)
 
   require any entries: Entries { network_allows(network, entries) }
+  require every id, _ in network.reports { id.number >= 1 }
   require levels_fit(so_far, groups), groups_are_joined(so_far, groups)
   require network.reports.get(report.id) == report
   require every id, known in so_far.reports { network.reports.get(id) == known }

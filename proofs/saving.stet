@@ -1,0 +1,116 @@
+// Why saved text splits into the lines that were written, and what's left of those once it's cut.
+part of totals
+
+spec fn is_one_line(line: [u8]) -> Bool { not line.has('\n') and not line.has('\r') }
+
+spec fn is_in_numbers(c: u8) -> Bool { c == '-' or '0' <= c <= '9' }
+
+proof fn number_is_plain(number: Int) {
+  claim every c in signed_decimal(number) { is_in_numbers(c) }
+}
+
+proof fn numbers_are_plain(report: Report) {
+  claim is_one_line(before_label(report))
+
+  number_is_plain(report.id.number)
+  number_is_plain(report.range.start)
+  number_is_plain(report.range.end)
+  number_is_plain(report.total)
+}
+
+proof fn one_more_line(text: [u8], line: [u8]) {
+  require has_whole_lines(text), is_one_line(line)
+  decreases text.size
+  claim (text + line + ['\n']).line_list() == text.line_list() + [line]
+
+  spec whole = text + line + ['\n']
+  if text.size > 0 {
+    spec end = text.find_or_end('\n')
+    prove whole.find_or_end('\n') == end
+    prove whole[end + 1..] == text[end + 1..] + line + ['\n']
+    one_more_line(text[end + 1..], line)
+  } else {
+    prove whole.find_or_end('\n') == line.size
+  }
+}
+
+proof fn number_ends_at(text: Str, number: Int, separator: Str) {
+  spec size = signed_decimal(number).size
+
+  require separator.size > 0, not is_in_numbers(separator[0])
+  require (signed_decimal(number) + separator).is_prefix_of(text)
+
+  claim appears_at(text, separator, size)
+  claim text.bytes.is_boundary(size) and text.bytes.is_boundary(size + separator.size)
+  claim every at in 0..size { not appears_at(text, separator, at) }
+
+  number_is_plain(number)
+  utf8_match(text, separator, size)
+}
+
+// Cutting a text leaves its first lines, the last of which may be shorter.
+proof fn lines_left(whole: [u8], size: Int) {
+  spec (left, lines) = (whole[..size].line_list(), whole.line_list())
+
+  require has_whole_lines(whole), 0 < size <= whole.size
+  decreases whole.size
+
+  claim 0 < left.size <= lines.size and left[left.size - 1].is_prefix_of(lines[left.size - 1])
+  claim if size < whole.size - 1 and left.size == lines.size {
+    left[left.size - 1].size < lines[left.size - 1].size
+  }
+
+  spec end = whole.find_or_end('\n')
+  prove lines == [whole[..end]] + whole[end + 1..].line_list()
+  if size <= end {
+    prove whole[..size].find_or_end('\n') == size
+    prove left == [whole[..size]]
+  } else {
+    prove whole[..size].find_or_end('\n') == end
+    prove whole[..size][end + 1..] == whole[end + 1..][..size - end - 1]
+    prove left == [whole[..end]] + whole[end + 1..][..size - end - 1].line_list()
+    if size > end + 1 { lines_left(whole[end + 1..], size - end - 1) }
+  }
+}
+
+// Only the last line of a saved text starts like an end line, and only all of it finishes like one.
+pub proof fn Sequence.cut_loses_end_line(self, text: [u8], size: Int) {
+  require @is_saved_as(text), has_whole_lines(text), 0 <= size < text.size - 1
+  claim not has_end_line(text[..size])
+
+  if size > 0 {
+    lines_left(text, size)
+    prove every saved: Saved {
+      if are_lines_of(text.line_list(), saved) { not has_end_line(text[..size]) }
+    } by {
+      number_is_plain(saved.reports.size)
+      spec at = text[..size].line_list().size - 1
+      prove if 2 <= at < saved.reports.size + 2 {
+        is_line_of(text.line_list()[at], saved.reports[at - 2])
+      }
+    }
+  }
+}
+
+pub proof fn Sequence.needs_no_final_break(self, text: [u8]) {
+  require @is_saved_as(text), has_whole_lines(text)
+  claim text.size > 0 and @is_saved_as(text[..text.size - 1])
+
+  prove text.line_list().last() is some(last) and last.size > 0
+
+  without_final_break(text)
+}
+
+proof fn without_final_break(text: [u8]) {
+  require has_whole_lines(text), text.line_list().last() is some(last) and last.size > 0
+  decreases text.size
+  claim text[..text.size - 1].line_list() == text.line_list()
+
+  spec (end, cut) = (text.find_or_end('\n'), text[..text.size - 1])
+  prove text.line_list() == [text[..end]] + text[end + 1..].line_list()
+  prove cut.find_or_end('\n') == end
+  if end < cut.size {
+    prove cut[end + 1..] == text[end + 1..][..text.size - end - 2]
+    without_final_break(text[end + 1..])
+  }
+}
