@@ -119,7 +119,6 @@ pub fn load_cut_text(sequence: Sequence, cut: Str, id: ReportId) -> Bool {
   is_too_short = cut.size < text.size - 1
   proof sequence.needs_no_final_break(text)
   proof if is_too_short { sequence.cut_loses_end_line(text, cut.size) }
-  prove cut == text.bytes[..cut.size]
   loaded = Sequence.load(cut) catch _ { return is_too_short }
   not is_too_short and loaded.report(id) == sequence.report(id)
 }

@@ -8,10 +8,7 @@ pub fn Sequence.save(self) -> Text {
   claim never panics
   claim @is_saved_as(result) and has_whole_lines(result)
 
-  saved = Saved { last_id: @last_id, reports: @reports() }
-  text = write_saved(saved)
-  prove @is_listed_in(saved)
-  text
+  write_saved(Saved { last_id: @last_id, reports: @reports() })
 }
 
 fn write_saved(saved: Saved) -> Text {
@@ -41,7 +38,6 @@ fn add_line(edit text: Text, line: Str) {
   claim has_whole_lines(text)
     and text.bytes.line_list() == (old text).bytes.line_list() + [line.bytes]
 
-  proof one_more_line(text, line)
   text.add(line)
   text.push('\n')
 }
@@ -216,8 +212,6 @@ fn read_ids_given(line: Str) -> Int? {
   claim if result is some(count) { count >= 0 }
   claim every count: Int {
     if count >= 0 and line == ids_given_line(count) { result == count }
-  } by {
-    int_reads_back(count, 0)
   }
 
   count = try (try line.strip_prefix("ids given: ")).to_int()
@@ -228,8 +222,6 @@ fn read_end(line: Str) -> Int? {
   claim if result is not none { is_end_line(line) }
   claim every count: Int {
     if line == end_line(count) { result == count }
-  } by {
-    int_reads_back(count, 0)
   }
 
   (try (try line.strip_prefix("end (")).strip_suffix(" held)")).to_int()
@@ -260,7 +252,6 @@ fn read_number(edit rest: Str, separator: Str) -> Int fails LoadProblem {
     }
   } by {
     number_ends_at(old rest, number, separator)
-    int_reads_back(number, 0)
   }
 
   (digits, after) = rest.cut_text(separator)

@@ -38,12 +38,8 @@ proof fn one_more_is_read(label: Text, done: [Int], rest: [Char]) {
   claim next_is_read(utf8_chars(label), done, rest)
 
   spec left = utf8_chars(label)[done.size..]
-  prove left.size > 0
   prove escaped_all(left) == escaped(left[0]) + escaped_all(left[1..])
   codes_are_chars(label)
-  spec c = Char(u32(left[0]))
-  prove escaped(Int(c)).is_prefix_of(codes(rest))
-  prove is_partly_read(utf8_chars(label), done + [Int(c)], codes(rest[escaped(Int(c)).size..]))
 }
 
 proof fn codes_are_chars(text: [u8]) {
@@ -54,11 +50,6 @@ proof fn all_is_read(label: Text, done: Text) {
   require is_partly_read(utf8_chars(label), utf8_chars(done), [])
   claim done == label
 
-  spec left = utf8_chars(label)[utf8_chars(done).size..]
-  prove if left.size > 0 {
-    escaped_all(left) == escaped(left[0]) + escaped_all(left[1..])
-  }
-
   utf8_back(label, done)
 }
 
@@ -68,21 +59,8 @@ pub proof fn quoted_is_one_line(text: [u8], label: [u8]) {
   claim not text.has('\n') and not text.has('\r')
 
   escapes_break_no_line(utf8_chars(label))
-  ascii_is_a_char(text, '\n')
-  ascii_is_a_char(text, '\r')
 }
 
 proof fn escapes_break_no_line(label: [Int]) {
   claim every code in escaped_all(label) { code != '\n' and code != '\r' }
-}
-
-proof fn ascii_is_a_char(text: [u8], c: u8) {
-  require is_utf8(text), c < 128
-  decreases text.size
-  claim if text.has(c) { utf8_chars(text).has(Int(c)) }
-
-  if text.size > 0 {
-    utf8_rest(text)
-    ascii_is_a_char(text[utf8_width(text[0])..], c)
-  }
 }

@@ -9,30 +9,7 @@ proof fn number_is_plain(number: Int) {
   claim every c in signed_decimal(number) { is_in_numbers(c) }
 }
 
-proof fn numbers_are_plain(report: Report) {
-  claim is_one_line(before_label(report))
-
-  number_is_plain(report.id.number)
-  number_is_plain(report.range.start)
-  number_is_plain(report.range.end)
-  number_is_plain(report.total)
-}
-
-proof fn one_more_line(text: [u8], line: [u8]) {
-  require has_whole_lines(text), is_one_line(line)
-  decreases text.size
-  claim (text + line + ['\n']).line_list() == text.line_list() + [line]
-
-  spec whole = text + line + ['\n']
-  if text.size > 0 {
-    spec end = text.find_or_end('\n')
-    prove whole.find_or_end('\n') == end
-    prove whole[end + 1..] == text[end + 1..] + line + ['\n']
-    one_more_line(text[end + 1..], line)
-  } else {
-    prove whole.find_or_end('\n') == line.size
-  }
-}
+proof fn numbers_are_plain(report: Report) { claim is_one_line(before_label(report)) }
 
 proof fn number_ends_at(text: Str, number: Int, separator: Str) {
   spec size = signed_decimal(number).size
@@ -61,16 +38,7 @@ proof fn lines_left(whole: [u8], size: Int) {
   }
 
   spec end = whole.find_or_end('\n')
-  prove lines == [whole[..end]] + whole[end + 1..].line_list()
-  if size <= end {
-    prove whole[..size].find_or_end('\n') == size
-    prove left == [whole[..size]]
-  } else {
-    prove whole[..size].find_or_end('\n') == end
-    prove whole[..size][end + 1..] == whole[end + 1..][..size - end - 1]
-    prove left == [whole[..end]] + whole[end + 1..][..size - end - 1].line_list()
-    if size > end + 1 { lines_left(whole[end + 1..], size - end - 1) }
-  }
+  if size > end + 1 { lines_left(whole[end + 1..], size - end - 1) }
 }
 
 // Only the last line of a saved text starts like an end line, and only all of it finishes like one.
@@ -78,25 +46,12 @@ pub proof fn Sequence.cut_loses_end_line(self, text: [u8], size: Int) {
   require @is_saved_as(text), has_whole_lines(text), 0 <= size < text.size - 1
   claim not has_end_line(text[..size])
 
-  if size > 0 {
-    lines_left(text, size)
-    prove every saved: Saved {
-      if are_lines_of(text.line_list(), saved) { not has_end_line(text[..size]) }
-    } by {
-      number_is_plain(saved.reports.size)
-      spec at = text[..size].line_list().size - 1
-      prove if 2 <= at < saved.reports.size + 2 {
-        is_line_of(text.line_list()[at], saved.reports[at - 2])
-      }
-    }
-  }
+  if size > 0 { lines_left(text, size) }
 }
 
 pub proof fn Sequence.needs_no_final_break(self, text: [u8]) {
   require @is_saved_as(text), has_whole_lines(text)
   claim text.size > 0 and @is_saved_as(text[..text.size - 1])
-
-  prove text.line_list().last() is some(last) and last.size > 0
 
   without_final_break(text)
 }
@@ -106,11 +61,6 @@ proof fn without_final_break(text: [u8]) {
   decreases text.size
   claim text[..text.size - 1].line_list() == text.line_list()
 
-  spec (end, cut) = (text.find_or_end('\n'), text[..text.size - 1])
-  prove text.line_list() == [text[..end]] + text[end + 1..].line_list()
-  prove cut.find_or_end('\n') == end
-  if end < cut.size {
-    prove cut[end + 1..] == text[end + 1..][..text.size - end - 2]
-    without_final_break(text[end + 1..])
-  }
+  spec end = text.find_or_end('\n')
+  if end < text.size - 1 { without_final_break(text[end + 1..]) }
 }
