@@ -81,6 +81,59 @@ check id 3: 5..7 = 52 (note)
 added ids [4, 5, 6]
 ```
 
+## Saving and loading
+`save` turns a sequence into text, for your program to store, and `Sequence.load` makes a sequence from that text. Each report keeps its id, and a withdrawn one's id still isn't given again.
+
+```stet
+import local/totals { LoadError, Range, Sequence }
+
+fn main() {
+  var days = Sequence()
+  _ = days.add(Range(0, 7), 70, "first week")
+  bill = days.add(Range(5, 14), 95, "landlord")
+  _ = days.add(Range(5, 7), 52, "note\non the fridge")
+  _ = days.withdraw(bill)
+  text = days.save()
+  Console.print(text.trim_end())
+
+  // Next time, go on from the text.
+  var loaded = Sequence.load(text)
+  Console.print("the next id is {loaded.add(Range(7, 14), 43, "photo").number}")
+
+  _ = Sequence.load(text.first_bytes(60)) catch LoadError(error) { Console.print("{error}") }
+}
+```
+```text
+sequence known by totals, layout 1
+ids given: 3
+id 1: 0..7 = 70 "first week"
+id 3: 5..7 = 52 "note\non the fridge"
+end (2 held)
+the next id is 4
+line 3: the text stops before its end line is complete
+```
+The saved text is the first five of those lines. Its layout is:
+1. The heading, exactly as above.
+2. `ids given: N`, which counts withdrawn reports too. The next id is N + 1.
+3. `id ID: START..END = TOTAL "LABEL"` for each held report, in the order they were added. So the ids rise, and lie between 1 and N.
+4. `end (COUNT held)`, with the number of reports above it. This shows that no line has been lost.
+
+Numbers are decimal Ints, and may have a sign. In a label, `\"`, `\\`, `\n`, `\r` and `\t` stand for a quotation mark, a backslash, a line feed, a carriage return and a tab. Any other control character, line separator or direction mark is written as `\u` and four hex digits, and everything else as it is.
+
+Each line ends with a line feed. `load` also takes CR LF, a byte order mark at the start, and a text without its final line break. It takes no blank lines or extra spaces.
+
+A `LoadError` has the `line`, counting from 1, and the `problem`. It names the first line that isn't in the layout, and otherwise the first report that contradicts those above it.
+
+| Problem | What's wrong |
+|-|-|
+| `:cut_short` | The text stops on this line, before its end line is complete. |
+| `:bad_heading`, `:bad_ids_given`, `:bad_report`, `:bad_label` | That part isn't written as above. |
+| `:backward_range(range)` | The range ends before it starts. |
+| `:id_out_of_order(id)`, `:id_not_given(id)` | The id is below 1 or doesn't rise, or it's above N. |
+| `:wrong_count(stated, found)` | The end line's count isn't the number of reports. |
+| `:text_after_end` | Something follows the end line. |
+| `:conflict(conflict)` | `add` would refuse the report, with this `Conflict`. |
+
 ## Calls
 `Range(start, end)` includes `start` and leaves out `end`, so `Range(0, 7)` is seven entries. It fails with `BackwardRange` if `end < start`. Entries may have any sign. You report a total as an Int, and get one back as an i128, so a sum of large reports is still exact.
 
@@ -97,6 +150,8 @@ added ids [4, 5, 6]
 | `suggest_for_total(range)` | Returns the shortest single measurement that would settle the range's total, or none if that's known. It may lie outside the range. |
 | `suggest_for_values(range, limit)` | Lists as few single entries to measure as would settle every entry in the range, up to the limit. |
 | `report(id)`, `reports()` | Return one report, or all of them in the order they were added. |
+| `save()` | Returns the sequence as text, and changes nothing. |
+| `Sequence.load(text)` | Makes a sequence from saved text, or fails with a `LoadError`. Where two chains are equally short, it may show another than the saved sequence did. |
 
 The report in a suspect, or in a step of a `RevisionConflict`, is a `Citation { origin, range, total, source }`. Its origin is `:held(id)` or `:offered(place)`. A place is an index of your list, so place 0 prints as "1st offered".
 
@@ -116,8 +171,10 @@ So make many corrections in one `revise`. At the larger size, each of those jobs
 
 `revise` and `suspects` work on a copy of the sequence, and take about as long as adding all the reports again, however short their lists are. With 35,040 reports, finding that every one is a suspect took 0.04 s, and the slowest shape that was tried took 0.2 s. With a million, the calls took from 0.5 to 7 s, and the peak was 1.1 GB. test/corrections.stet prints such times.
 
+With 35,040 reports, `save` took at most 0.03 s and `load` 0.05 s. With a million, they took up to 1.3 s and 3.5 s. test/saving.stet prints such times.
+
 ## What's proved
-These hold after any additions, withdrawals and revisions, at any boundaries.
+These hold after any additions, withdrawals, revisions and reloads, at any boundaries.
 
 **Totals**
 - A total or a value that's given is the same in every sequence that agrees with the reports.
@@ -144,6 +201,12 @@ These hold after any additions, withdrawals and revisions, at any boundaries.
 - If an id isn't held, it fails and names the first such id. Otherwise it fails only at the first new report that contradicts those that would have stayed and the new ones before it.
 - That conflict's chain has only such reports, with the new ones given by their place. It adds up to the total that they imply, and no such chain is shorter.
 
+**Saving and loading**
+- Saved text always loads. The loaded sequence holds exactly the same reports under the same ids, whatever their labels, and gives the same totals and the same next id.
+- The text has one line for each held report, in order, and three other lines.
+- Saved text that's been cut short fails to load, unless it has only lost its final line break. Then it loads with the same reports.
+- Whatever text is loaded, the result is a sequence whose reports agree, and of which all the rest of this section holds.
+
 **Lists**
 - `reports` has exactly the reports that are held, `known_values` the entries that are known, and `known_totals` the known ranges that aren't empty and can't be cut into two known ones. Each list is in order and has no repeats, and its numbers are right.
 
@@ -154,23 +217,25 @@ These hold after any additions, withdrawals and revisions, at any boundaries.
 - If there are fewer of them than the limit, they settle every entry of the range. Otherwise they settle every entry up to the last of them.
 
 **Finishing**
-- Every call ends. The only panic is the one in limits.stet, and only `add`, `withdraw`, `revise` and `suspects` can reach it.
+- Every call ends. The only panic is the one in limits.stet, and only `add`, `withdraw`, `revise`, `suspects` and `load` can reach it.
 
 proved.stet has the laws that take several calls, such as measuring what's suggested and then asking again.
 
 ## Where the proofs stop
 - They suppose that memory doesn't run out.
 - Your own code panics if it passes a negative limit, or writes a backward range as `Range { start, end }`. For a range from input, call `Range(start, end)`, which fails instead.
-- That panic is a check at run time that a sequence's counters and stored running totals still fit their types. By an estimate, it takes 2^61 steps of work to fail. That it doesn't fail sooner is only tested, with up to 200,000 reports.
+- That panic is a check at run time that a sequence's counters and stored running totals still fit their types. By an estimate, it takes 2^61 steps of work to fail. That it doesn't fail sooner is only tested, with up to 200,000 reports. The exception is a text whose `ids given` has been edited to be at or near the highest Int. It loads, but a call that then needs an id beyond that panics.
 - `stet add` reports that call of `panic`, and one unproved guard. The guard is on a search's count of links, and the claims prove that it never fails.
 - A project that imports the package proves its claims about panics again when it's first released, which takes some 30 s. `stet prove deps` proves all the claims there, and slow/prove-deps.sh tries that.
 
 ## What's only tested
-Random histories are compared with Gaussian elimination. Each uses eight boundaries, which may be negative, far apart or at either end of the Ints. Suspects are compared with leaving out each report in turn. test/large.stet runs up to 200,000 reports, test/corrections.stet finds suspects and makes revisions among 35,040, and test/import.sh tries the two examples above in a new project. Those and the examples cover the rest:
+Random histories are compared with Gaussian elimination. Each uses eight boundaries, which may be negative, far apart or at either end of the Ints. Suspects are compared with leaving out each report in turn. test/large.stet runs up to 200,000 reports, test/corrections.stet finds suspects and makes revisions among 35,040, test/saving.stet saves and loads as many, and test/import.sh tries the three examples above in a new project. Those and the examples cover the rest:
 - No smaller set of reports implies a total than its shortest chain.
 - No fewer measurements would settle a range's values, and a lower limit gives the start of the same list.
 - After a revision, ties between equally short chains fall just as they would after the single calls.
 - A sequence stores no boundaries once its last report is withdrawn, and a revision drops those that it leaves unused.
 - The printed text of explanations, conflicts and suspects is right, and has one line for each step or suspect, whatever is in the labels.
+- A loaded sequence gives the same suggestions and suspects as the one that was saved.
+- Text that isn't in the layout fails to load, and any failure to load names the right line and problem. CR LF and a byte order mark are accepted.
 
-The times and the memory under Speed were measured, and no test holds the code to them. But test/corrections.stet fails if one of its calls takes over 5 s in a development build.
+The times and the memory under Speed were measured, and no test holds the code to them. But test/corrections.stet and test/saving.stet fail if one of their calls takes over 5 s in a development build.

@@ -22,7 +22,7 @@ cd "$work"
 stet new user tool empty
 cd user
 stet add "$package" local/totals
-for example in 1 2; do
+for example in 1 2 3; do
   {
     echo "must only panic explicitly"
     echo "must terminate"

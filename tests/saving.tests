@@ -228,3 +228,9 @@ test "a damaged text is refused at or after the damage, or still has all its rep
 
   expect days.reports().size == 3 and reloaded(days).reports() == days.reports()
 }
+
+test "the highest id is saved and loaded like any other" {
+  var days = Sequence.load(three_saved.replace("given: 3", "given: {Int.max_value() - 1}"))
+  expect days.add(Range(14, 15), 9, "last") == id(Int.max_value())
+  expect reloaded(days).reports() == days.reports()
+}
