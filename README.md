@@ -171,7 +171,7 @@ So make many corrections in one `revise`. At the larger size, each of those jobs
 
 `revise` and `suspects` work on a copy of the sequence, and take about as long as adding all the reports again, however short their lists are. With 35,040 reports, finding that every one is a suspect took 0.04 s, and the slowest shape that was tried took 0.2 s. With a million, the calls took from 0.5 to 7 s, and the peak was 1.1 GB. test/corrections.stet prints such times.
 
-With 35,040 reports, `save` took at most 0.03 s and `load` 0.05 s. With a million, they took up to 1.3 s and 3.5 s. test/saving.stet prints such times.
+With 35,040 reports, `save` took up to 0.04 s and `load` 0.06 s. With a million, they took up to 1.3 s and 3.5 s. test/saving.stet prints such times.
 
 ## What's proved
 These hold after any additions, withdrawals, revisions and reloads, at any boundaries.
