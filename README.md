@@ -174,22 +174,22 @@ So make many corrections in one `revise`. At the larger size, each of those jobs
 With 35,040 reports, `save` took up to 0.04 s and `load` 0.06 s. With a million, they took up to 1.3 s and 3.5 s. test/saving.stet prints such times.
 
 ## What's proved
-These hold after any additions, withdrawals, revisions and reloads, at any boundaries.
+These hold for any ranges, and after any amount of adding, withdrawing, revising, saving and loading. Reports *agree* if some choice of whole numbers for the entries, of any sign, fits them all.
 
 **Totals**
-- A total or a value that's given is the same in every sequence that agrees with the reports.
-- If a total is unknown, then for any Int there's a sequence that agrees with the reports and has that total.
-- Some sequence always agrees with all the reports that are held.
-- Every known total has an explanation. It's a chain of held reports, which add up to that total with their signs, and imply it without any others. No such chain is shorter.
+- A total or a value that's given is the only one that the reports allow.
+- A total is only unknown if the reports would allow it to be any Int.
+- The reports that are held always agree.
+- Every known total has an explanation. It's a chain of held reports, which add up to that total with their signs, and imply it without any others. No such chain has fewer reports.
 
 **Adding and withdrawing**
 - A report is refused exactly when its range already has a different total. The conflict explains that total, and nothing changes.
 - Adding or withdrawing a report leaves the others as they were, and a withdrawn one is no longer held.
 - Totals depend only on the reports that are held now, so withdrawing a report undoes adding it.
-- Ids count up from 1, and none is given again. Withdrawing a report a second time removes nothing, whatever came in between.
+- A sequence's ids count up from 1, and it gives none again. Withdrawing a report a second time removes nothing, whatever came in between.
 
 **Suspects**
-- The answer is that all agree exactly when some sequence agrees with all the held and offered reports.
+- The answer is `:all_agree` exactly when the held and offered reports all agree.
 - If they disagree and just one is wrong, it's among the suspects. So "no single mistake" is only said when leaving out any one report wouldn't do.
 - Each suspect is a held or an offered report, and leaving it out makes all the rest agree. What it should have read is the only total that they allow for its range.
 - The list of suspects is in order, has no repeats and isn't empty.
@@ -202,13 +202,16 @@ These hold after any additions, withdrawals, revisions and reloads, at any bound
 - That conflict's chain has only such reports, with the new ones given by their place. It adds up to the total that they imply, and no such chain is shorter.
 
 **Saving and loading**
-- Saved text always loads. The loaded sequence holds exactly the same reports under the same ids, whatever their labels, and gives the same totals and the same next id.
+- The text that `save` returns always loads. The loaded sequence holds exactly the reports that were saved, under the same ids and whatever their labels. It gives the same totals and the same next id.
 - The text has one line for each held report, in order, and three other lines.
-- Saved text that's been cut short fails to load, unless it has only lost its final line break. Then it loads with the same reports.
-- Whatever text is loaded, the result is a sequence whose reports agree, and of which all the rest of this section holds.
+- If the text loses its end, it fails to load, unless it has only lost its final line break. Then it loads with the same reports.
+- If any other text loads, its reports agree too, and the other rules here hold for them.
 
 **Lists**
-- `reports` has exactly the reports that are held, `known_values` the entries that are known, and `known_totals` the known ranges that aren't empty and can't be cut into two known ones. Each list is in order and has no repeats, and its numbers are right.
+- `reports` has exactly the reports that are held, in the order of their ids.
+- `known_values` has exactly the entries that are known, in order.
+- `known_totals` has exactly the known ranges that aren't empty and can't be cut into two known ones, in the order of their ends.
+- No list has repeats, and their numbers are right.
 
 **Suggestions**
 - There's a suggestion exactly when what you asked about is unknown, unless the limit is 0.
@@ -217,15 +220,17 @@ These hold after any additions, withdrawals, revisions and reloads, at any bound
 - If there are fewer of them than the limit, they settle every entry of the range. Otherwise they settle every entry up to the last of them.
 
 **Finishing**
-- Every call ends. The only panic is the one in limits.stet, and only `add`, `withdraw`, `revise`, `suspects` and `load` can reach it.
+- Every call ends. The package only panics if a sequence wears out (see below), and only in `add`, `withdraw`, `revise`, `suspects` or `load`.
 
 proved.stet has the laws that take several calls, such as measuring what's suggested and then asking again.
 
 ## Where the proofs stop
-- They suppose that memory doesn't run out.
+- They suppose that memory doesn't run out, and that the sequence doesn't wear out. It wears out when a counter or a stored running total no longer fits its type. That's checked as each call runs, and the call panics rather than give a wrong answer.
+- By an estimate, wearing out takes 2^61 steps of work. That it doesn't happen sooner is only tested, with up to 200,000 reports. But a text whose `ids given` has been edited to be at or near the highest Int loads, and then `add`, `revise` or `suspects` can panic at once.
+- A loaded sequence only knows the ids that had been given when its text was saved, and gives any later ones again. So save before you rely on a new id.
+- A lost end is the only damage to saved text that's proved to be noticed. There's no checksum, so a changed digit loads if the reports still agree.
 - Your own code panics if it passes a negative limit, or writes a backward range as `Range { start, end }`. For a range from input, call `Range(start, end)`, which fails instead.
-- That panic is a check at run time that a sequence's counters and stored running totals still fit their types. By an estimate, it takes 2^61 steps of work to fail. That it doesn't fail sooner is only tested, with up to 200,000 reports. The exception is a text whose `ids given` has been edited to be at or near the highest Int. It loads, but a call that then needs an id beyond that panics.
-- `stet add` reports that call of `panic`, and one unproved guard. The guard is on a search's count of links, and the claims prove that it never fails.
+- `stet add` reports one call of `panic`, which is for wearing out, and one unproved guard. The guard is on a search's count of links, and the claims prove that it never fails.
 - A project that imports the package proves its claims about panics again when it's first released, which takes some 30 s. `stet prove deps` proves all the claims there, and slow/prove-deps.sh tries that.
 
 ## What's only tested
@@ -236,6 +241,7 @@ Random histories are compared with Gaussian elimination. Each uses eight boundar
 - A sequence stores no boundaries once its last report is withdrawn, and a revision drops those that it leaves unused.
 - The printed text of explanations, conflicts and suspects is right, and has one line for each step or suspect, whatever is in the labels.
 - A loaded sequence gives the same suggestions and suspects as the one that was saved.
-- Text that isn't in the layout fails to load, and any failure to load names the right line and problem. CR LF and a byte order mark are accepted.
+- Text that isn't in the layout fails to load, as does one that has lost a line from its middle. A failure to load names the right line and problem. REVIEWS.md has the known exceptions.
+- CR LF and a byte order mark are accepted.
 
 The times and the memory under Speed were measured, and no test holds the code to them. But test/corrections.stet and test/saving.stet fail if one of their calls takes over 5 s in a development build.
