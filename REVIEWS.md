@@ -29,3 +29,22 @@ These look deliberate, but could hurt a user. I saw each of them.
 - **Should `load` be as strict as the layout?** README.md says that a label's control characters are escaped, and that text outside the layout fails. But a raw tab, carriage return or escape character in a label loads, and is kept.
 
 An id from another sequence still withdraws an unrelated report, which the owner has already accepted.
+
+## 2027-01-09, a second review, at 1e7c277
+I found no new bug. The code hasn't changed since the review above, and its two bugs are still open.
+
+### What I tried
+All of it ran outside the repository, and looked where the first review didn't.
+- `load` against a separate parser written in Python, on 233,778 edited texts, with characters inserted or replaced, stretches deleted, and lines swapped or repeated. The two took the same 19,664 texts, with the same reports. They named the same line and problem in the rest, except where a text with no final line break was called `:cut_short`. That's right for a text that was cut, and is otherwise bug 1 above. A CR LF text that has lost only its last LF gets that answer too.
+- 12,000 random revisions over as many as 72 boundaries, where the tests use eight. Each matched the single calls, down to the ties between chains. A twin that was reloaded at each step gave the same text, suggestions and suspects.
+- The same histories, the ends of the Ints and 35,040 nanosecond timestamps, in a caller built for JavaScript and for WebAssembly. Both printed exactly what the native build did.
+- 400,000 mixed calls on this version and on 8adf4d1, from before saving was added. They printed the same text, and the times differed by no more than their noise.
+- Boundaries at 26 strides that might crowd a hash table, a rolling window of six million reports, 35,040 labels of up to 1,000 bytes, and 35,040 offers at once. The window didn't slow down, and no save, load or search for suspects took over 0.3 s.
+- `stet release` and slow/prove-deps.sh, which the gate doesn't run. Both pass.
+
+### For the owner to decide
+I saw each of these. An owner could fairly accept them, but README.md doesn't name them.
+- **Should a text that's half new and half old load?** Hold 0..7 = 70, 5..14 = 95 and 5..7 = 52, with the labels "week", "landlord" and "note", and save. Revise id 3 to 5..7 = 25 with the same label, and save again. Take the first 113 bytes of the new text and the rest of the old one, as a program could leave if it's stopped while it writes over its file in place. That loads without warning, with id 4 as 5..7 = 22, which nobody reported. This is the missing checksum again, but it needs no edit by hand. A program avoids it by replacing the file whole, as `io.save` does.
+- **Should `suggest_for_values` take the highest Int for "no limit"?** `suggest_for_values(Range(0, 3), Int.max_value())` builds, and then panics with "not a valid Size", as does any limit above 2^56. README.md only warns of a negative one.
+- **Should withdrawals give memory back?** README.md says that memory depends on the number of reports, but it also depends on the most that were ever held. Add a million single entries and withdraw all but ten. Each copy of that sequence then takes about 24 MB, and `suspects` takes 2 ms where a fresh sequence of those ten takes 2 µs. From 35,040 it's 1.5 MB and 0.1 ms. Saving and loading clears it.
+- **Should a suggestion for every gap be fast?** Hold i..i+2 for each i from 0 to 35,038, so that no entry is known. Calling `suggest_for_total` for each of the 35,040 entries took 16 s in all. Starting from nothing, asking `suggest_for_values` for one measurement, adding it and asking again took 3 s for as many. Neither job is in README.md's table of quadratic ones. One call of `suggest_for_values` with a high limit serves for the second.
