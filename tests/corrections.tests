@@ -8,9 +8,9 @@ pub fn offer(start: Int, end: Int, total: Int, source: Str = "offer") -> Offer {
 pub fn id(number: Int) -> ReportId { ReportId { number } }
 
 // They give 0..14 = 113. The note is the mistake, and should have read 25.
-pub fn the_three() -> Sequence {
+pub fn the_three(first_label: Str = "first week") -> Sequence {
   var days = Sequence()
-  _ = days.add(Range(0, 7), 70, "first week")
+  _ = days.add(Range(0, 7), 70, first_label)
   _ = days.add(Range(5, 14), 95, "landlord")
   _ = days.add(Range(5, 7), 52, "note")
   days
