@@ -1,4 +1,5 @@
 // Saved text that's been damaged mustn't load as something that nobody saved.
+import sim
 import totals { LoadError, Range, Sequence }
 import ./corrections { id, offer, the_three }
 
@@ -17,6 +18,11 @@ fn is_the_same(take a: Sequence, take b: Sequence) -> Bool {
   a.reports() == b.reports() and a.add(Range(0, 0), 0, "") == b.add(Range(0, 0), 0, "")
 }
 
+// What's left if one text is written over another, and that stops after some bytes.
+fn overwritten(under: Str, over: Str, size: Size) -> Text {
+  concat([over.bytes.first_items(size), under.bytes[min(size, under.size)..]]).utf8_lossy()
+}
+
 test "a text that's partly written over an older one fails to load, or is one of the two" {
   before = the_three("week")
   var after = copy before
@@ -25,8 +31,7 @@ test "a text that's partly written over an older one fails to load, or is one of
 
   (first, second) = (each(before.save(), unguarded_three), after.save())
   for place in 0..=max(first.size, second.size) {
-    torn = second.first_bytes(place) + first[min(place, first.size)..]
-    loaded = Sequence.load(torn) catch _ { continue }
+    loaded = Sequence.load(overwritten(first, second, place)) catch _ { continue }
     expect is_the_same(loaded, before) or is_the_same(loaded, after)
   }
 }
@@ -36,4 +41,51 @@ test "a changed total, label or count of ids fails to load" {
     each(("= 70", "= 7"), ("= 70", "= 71"), ("landlord", "landlady"), ("given: 3", "given: 4"))
 
   expect Sequence.load(the_three("week").save().replace(was, now)) fails LoadError { line: 6, .. }
+}
+
+// Adds a few reports, and may withdraw one. Small numbers make texts of much the same shape.
+fn after_some_edits(take days: Sequence, label: Str) -> Sequence {
+  for _ in 0..1 + Sim.below(3) {
+    start = Sim.below(40) - 10
+    source = sim.one_of([label, "bill", "a (b)\n"])
+    _ = days.add(Range(start, start + Sim.below(20)), Sim.below(200) - 50, source) catch _ {
+      continue
+    }
+  }
+
+  _ = days.withdraw(id(Sim.below(8)))
+  days
+}
+
+// Replaces a stretch of a text by nothing, by noise or by another stretch of it.
+fn damaged(text: Str, noise: Str) -> Text {
+  chars = text.char_list()
+  (start, from) = (Sim.below(chars.size + 1), Sim.below(chars.size + 1))
+  end = min(start + sim.one_of([0, 1, 1, 2, Sim.below(40)]), chars.size)
+  copied = Text.from_chars(chars[from..].first_items(sim.one_of([1, end - start])))
+  patch = sim.one_of(["", "{Sim.below(10)}", "-", "\n", "\r", "\"", noise, copied])
+  Text.from_chars(chars[..start]) + patch + Text.from_chars(chars[end..])
+}
+
+test "any damaged text fails to load, or loads exactly as it was saved" (label: Text, noise: Text) {
+  days = after_some_edits(Sequence(), label)
+  text = sim.one_of([days.save(), days.save().replace("\n", "\r\n")])
+  for _ in 0..30 {
+    once = damaged(text, noise)
+    loaded = Sequence.load(sim.one_of([once, damaged(once, noise)])) catch _ { continue }
+    expect is_the_same(loaded, days)
+  }
+}
+
+test "any mix of two saved texts fails to load, or is one of the two" (label: Text) {
+  before = after_some_edits(Sequence(), label)
+  after = after_some_edits(before, label)
+  (first, second) = (before.save(), after.save())
+  for place in 0..=second.size {
+    // Either a write in place has stopped, or just its first part has missed the disk.
+    for torn in [overwritten(first, second, place), overwritten(second, first, place)] {
+      loaded = Sequence.load(torn) catch _ { continue }
+      expect is_the_same(loaded, before) or is_the_same(loaded, after)
+    }
+  }
 }
