@@ -15,6 +15,8 @@ None.
 9. A revision happens whole or not at all.
 10. Saving and then loading gives back every held report exactly, under its own id, and no others.
 11. Text that's been cut short never loads as a sequence with something missing.
+12. A newly saved text that's been damaged by accident fails to load, or loads exactly as it was saved, within the checksum's limit that README.md gives.
+13. Every text that was saved in layout 1 still loads, with the same reports and the same next id.
 
 ## Other rules
 - Numbers are whole, so that contradictions are exact. Fractions have to be given in their smallest unit, such as watt-hours or cents.
@@ -37,6 +39,6 @@ None.
 - A report that's offered, for suspects or in a revision, is known by its place in the caller's list and never by an id. A program gets the place as an index from 0, and it prints as "1st offered", "2nd offered" and so on.
 - Saving changes nothing, and neither saving nor loading touches a file. Each held report has one line of its own, whatever is in its label.
 - A loaded sequence gives the same totals, suggestions and suspects, and the same next id. Where two chains are equally short, it may show either.
-- Text fails to load if it isn't in the layout, if it's been cut short by more than a final line break, or if its reports contradict each other. The failure can be caught, and says what's wrong and on which line, counting from 1.
+- Text fails to load if it isn't in the layout, if it's been cut short by more than a final line break, if its reports contradict each other, or, last of all, if its checksum shows that it was changed. The failure can be caught, and says what's wrong and on which line, counting from 1.
 - With 35,040 reports, saving and loading each take under a second.
 - Loading takes any count of ids given that fits an Int, so that every sequence that can be saved can be loaded. If the ids then run out, the call that needs one panics rather than give one again.

@@ -104,11 +104,11 @@ fn main() {
 }
 ```
 ```text
-sequence known by totals, layout 1
+sequence known by totals, layout 2
 ids given: 3
 id 1: 0..7 = 70 "first week"
 id 3: 5..7 = 52 "note\non the fridge"
-end (2 held)
+end (2 held, checksum 1072282771)
 the next id is 4
 line 3: the text stops before its end line is complete
 ```
@@ -116,13 +116,17 @@ The saved text is the first five of those lines. Its layout is:
 1. The heading, exactly as above.
 2. `ids given: N`, which counts withdrawn reports too. The next id is N + 1.
 3. `id ID: START..END = TOTAL "LABEL"` for each held report, in the order they were added. So the ids rise, and lie between 1 and N.
-4. `end (COUNT held)`, with the number of reports above it. This shows that no line has been lost.
+4. `end (COUNT held, checksum SUM)`, with the number of reports above it, and the CRC-32 of all the lines above it, as gzip computes it. This shows that nothing has been lost or changed.
 
 Numbers are decimal Ints, and may have a sign. In a label, `\"`, `\\`, `\n`, `\r` and `\t` stand for a quotation mark, a backslash, a line feed, a carriage return and a tab. Any other control character, line separator or direction mark is written as `\u` and four hex digits, and everything else as it is.
 
-Each line ends with a line feed. `load` also takes CR LF, a byte order mark at the start, and a text without its final line break. It takes no blank lines or extra spaces.
+Each line ends with a line feed. `load` also takes CR LF, a byte order mark at the start, and a text without its final line break. Those aren't damage, since the checksum is of the lines in UTF-8, each with a line feed, and without the mark. It takes no blank lines or extra spaces.
 
-A `LoadError` has the `line`, counting from 1, and the `problem`. It names the first line that isn't in the layout, and otherwise the first report that contradicts those above it.
+**The checksum's limit.** It always notices a change that lies within four bytes in a row and keeps the length, such as one wrong digit. It misses any other accidental damage about once in four billion times. It doesn't notice forgery, since anyone can work out a new checksum, or that the whole text has been replaced by an older one.
+
+**Layout 1** is what earlier versions saved. Its heading ends in `layout 1`, and its end line is just `end (COUNT held)`. It still loads, but unguarded, so a changed digit isn't noticed if the reports still agree. Save it again to guard it.
+
+A `LoadError` has the `line`, counting from 1, and the `problem`. It names the first line that isn't in the layout, otherwise the first report that contradicts those above it, and otherwise a wrong checksum.
 
 | Problem | What's wrong |
 |-|-|
@@ -133,6 +137,7 @@ A `LoadError` has the `line`, counting from 1, and the `problem`. It names the f
 | `:wrong_count(stated, found)` | The end line's count isn't the number of reports. |
 | `:text_after_end` | Something follows the end line. |
 | `:conflict(conflict)` | `add` would refuse the report, with this `Conflict`. |
+| `:changed` | The checksum is wrong or missing, or is under layout 1's heading. That's noticed on the end line, wherever the change is. |
 
 ## Calls
 `Range(start, end)` includes `start` and leaves out `end`, so `Range(0, 7)` is seven entries. It fails with `BackwardRange` if `end < start`. Entries may have any sign. You report a total as an Int, and get one back as an i128, so a sum of large reports is still exact.
@@ -228,7 +233,7 @@ proved.stet has the laws that take several calls, such as measuring what's sugge
 - They suppose that memory doesn't run out, and that the sequence doesn't wear out. It wears out when a counter or a stored running total no longer fits its type. That's checked as each call runs, and the call panics rather than give a wrong answer.
 - By an estimate, wearing out takes 2^61 steps of work. That it doesn't happen sooner is only tested, with up to 200,000 reports. But a text whose `ids given` has been edited to be at or near the highest Int loads, and then `add`, `revise` or `suspects` can panic at once.
 - A loaded sequence only knows the ids that had been given when its text was saved, and gives any later ones again. So save before you rely on a new id.
-- A lost end is the only damage to saved text that's proved to be noticed. There's no checksum, so a changed digit loads if the reports still agree.
+- A lost end is the only damage to saved text that's proved to be noticed.
 - Your own code panics if it passes a negative limit, or writes a backward range as `Range { start, end }`. For a range from input, call `Range(start, end)`, which fails instead.
 - `stet add` reports one call of `panic`, which is for wearing out, and one unproved guard. The guard is on a search's count of links, and the claims prove that it never fails.
 - A project that imports the package proves its claims about panics again when it's first released, which takes some 30 s. `stet prove deps` proves all the claims there, and slow/prove-deps.sh tries that.
@@ -242,6 +247,7 @@ Random histories are compared with Gaussian elimination. Each uses eight boundar
 - The printed text of explanations, conflicts and suspects is right, and has one line for each step or suspect, whatever is in the labels.
 - A loaded sequence gives the same suggestions and suspects as the one that was saved.
 - Text that isn't in the layout fails to load, as does one that has lost a line from its middle. A failure to load names the right line and problem. REVIEWS.md has the known exceptions.
+- A text in layout 2 that's damaged at random, or mixed with an older one, fails to load or loads exactly as it was saved.
 - CR LF and a byte order mark are accepted.
 
 The times and the memory under Speed were measured, and no test holds the code to them. But test/corrections.stet and test/saving.stet fail if one of their calls takes over 5 s in a development build.

@@ -1,18 +1,22 @@
 // Turns a sequence into text, and back. README.md describes the layout.
 part of totals
 
-const heading = "sequence known by totals, layout 1"
+const heading = "sequence known by totals, layout 2"
+
+// Layout 1 is the same, but has no checksum. It's still read, and no longer written.
+const unguarded_heading = "sequence known by totals, layout 1"
 
 // Returns the sequence as text, with a line for each report that's held.
 pub fn Sequence.save(self) -> Text {
   claim never panics
-  claim @is_saved_as(result) and has_whole_lines(result)
+  claim @is_saved_as(result) and has_whole_lines(result) and is_guarded(result.bytes.line_list())
 
   write_saved(Saved { last_id: @last_id, reports: @reports() })
 }
 
 fn write_saved(saved: Saved) -> Text {
   claim are_lines_of(result.bytes.line_list(), saved) and has_whole_lines(result)
+  claim is_guarded(result.bytes.line_list())
 
   var text = ""
   add_line(edit text, heading)
@@ -23,13 +27,17 @@ fn write_saved(saved: Saved) -> Text {
   for at, report in saved.reports {
     invariant has_whole_lines(text) and text.bytes.line_list().size == at + 2
     invariant start_lines_of(text.bytes.line_list(), saved, at)
+    invariant is_guarded(text.bytes.line_list())
 
     add_line(edit text, report_line(report))
   }
 
-  // This line shows that none of the text has been lost.
+  // This line shows that none of the text has been lost or changed.
+  checksum = Int(crc.crc32(0, text))
+  proof lines_join_up(text)
   proof number_is_plain(saved.reports.size)
-  add_line(edit text, "end ({saved.reports.size} held)")
+  proof number_is_plain(checksum)
+  add_line(edit text, "end ({saved.reports.size} held, checksum {checksum})")
   text
 }
 
@@ -67,6 +75,7 @@ pub type LoadProblem =
   | wrong_count(stated: Int, found: Size)
   | text_after_end
   | conflict(Conflict)
+  | changed
 
 pub LoadError is Shown {
   fn text(self) -> Text { "line {@line}: {@problem}" }
@@ -86,12 +95,14 @@ pub LoadProblem is Shown {
       :wrong_count(stated, found) => "the end line says {stated} held, but the text has {found}"
       :text_after_end => "there's more text after the end line"
       :conflict(conflict) => "{conflict}"
+      :changed => "the text has been changed since it was saved, as its checksum doesn't match"
     }
   }
 }
 
 // Makes a sequence from a text that `save` returned. It fails at the first line that isn't in the
-// layout, and otherwise at the first report that contradicts those above it.
+// layout, otherwise at the first report that contradicts those above it, and otherwise at the end
+// line if its checksum doesn't match.
 pub fn Sequence.load(text: Str) -> Sequence fails LoadError {
   claim never panics except [worn_out]
   claim every original: Sequence {
@@ -102,7 +113,57 @@ pub fn Sequence.load(text: Str) -> Sequence fails LoadError {
 
   claim if succeeds { has_end_line(text) }
 
-  restore(read_saved(text))
+  lines = text.lines()
+  saved = read_lines(lines) catch LoadError(error) { fail allowing_for_cut(text, error) }
+  sequence = restore(saved)
+  if not has_right_checksum(lines) { fail LoadError { line: lines.size, problem: :changed } }
+  sequence
+}
+
+// Whatever follows the last line break may be just the start of a good line.
+fn allowing_for_cut(text: Str, error: LoadError) -> LoadError {
+  last_line = text.count("\n") + 1
+  is_cut = error.line >= last_line and match error.problem {
+    :bad_heading => heading.starts_with(text) or unguarded_heading.starts_with(text)
+    :cut_short | :bad_ids_given | :bad_report | :bad_label => true
+    else => false
+  }
+
+  if is_cut { LoadError { line: last_line, problem: :cut_short } } else { error }
+}
+
+// An end line of one layout doesn't pass under the heading of the other, since a text that's partly
+// written over an older one can have both.
+fn has_right_checksum(lines: [Str]) -> Bool {
+  proved require lines.size >= 2
+  spec above = lines[..lines.size - 1].map(line => line.bytes)
+  claim every end: End {
+    if lines[lines.size - 1] == end_line(end.count, end.checksum) {
+      result == (end.checksum == checksum_due(above))
+    }
+  }
+
+  stated = read_end(lines[lines.size - 1])?.checksum
+  if lines[0] == unguarded_heading { return stated is none }
+  stated == Int(checksum_of(lines[..lines.size - 1]))
+}
+
+// The checksum is of the lines as `save` ends them, so that CR LF and a byte order mark don't
+// count.
+fn checksum_of(lines: [Str]) -> u32 {
+  spec written = lines.map(line => line.bytes)
+  claim result == crc.crc32_of(0, joined(written))
+
+  var checksum: u32 = 0
+  for at, line in lines {
+    invariant checksum == crc.crc32_of(0, joined(written[..at]))
+
+    proof crc.crc32_of_concatenation(0, joined(written[..at]), line)
+    proof crc.crc32_of_concatenation(0, joined(written[..at]) + line.bytes, "\n")
+    checksum = crc.crc32(crc.crc32(checksum, line), "\n")
+  }
+
+  checksum
 }
 
 fn restore(saved: Saved) -> Sequence fails LoadError {
@@ -137,27 +198,6 @@ data Saved { last_id: Int, reports: List<Report> }
 
 const first_report_line = 3
 
-fn read_saved(text: Str) -> Saved fails LoadError {
-  claim if succeeds { has_rising_ids(result) and has_end_line(text) }
-  claim every saved: Saved {
-    if has_rising_ids(saved) and are_lines_of(text.bytes.line_list(), saved) {
-      succeeds and result == saved
-    }
-  }
-
-  read_lines(text.lines()) catch LoadError(error) {
-    // Whatever follows the last line break may be just the start of a good line.
-    last_line = text.count("\n") + 1
-    is_cut = error.line >= last_line and match error.problem {
-      :bad_heading => heading.starts_with(text)
-      :cut_short | :bad_ids_given | :bad_report | :bad_label => true
-      else => false
-    }
-
-    fail if is_cut { LoadError { line: last_line, problem: :cut_short } } else { error }
-  }
-}
-
 fn read_lines(lines: [Str]) -> Saved fails LoadError {
   spec written = lines.map(line => line.bytes)
   claim if succeeds {
@@ -168,7 +208,11 @@ fn read_lines(lines: [Str]) -> Saved fails LoadError {
     if has_rising_ids(saved) and are_lines_of(written, saved) { succeeds and result == saved }
   }
 
-  if line_at(lines, 1) != heading { fail LoadError { line: 1, problem: :bad_heading } }
+  first = line_at(lines, 1)
+  if first != heading and first != unguarded_heading {
+    fail LoadError { line: 1, problem: :bad_heading }
+  }
+
   last_id = read_ids_given(line_at(lines, 2))
     else fail LoadError { line: 2, problem: :bad_ids_given }
 
@@ -182,7 +226,7 @@ fn read_lines(lines: [Str]) -> Saved fails LoadError {
       }
     }
 
-    if read_end(lines[line - 1]) is some(count) {
+    if read_end(lines[line - 1]) is some(End { count, .. }) {
       if count != reports.size {
         fail LoadError { line, problem: :wrong_count(count, reports.size) }
       }
@@ -218,13 +262,19 @@ fn read_ids_given(line: Str) -> Int? {
   if count >= 0 { count } else { none }
 }
 
-fn read_end(line: Str) -> Int? {
+// What an end line says.
+data End { count: Int, checksum: Int? }
+
+fn read_end(line: Str) -> End? {
   claim if result is not none { is_end_line(line) }
-  claim every count: Int {
-    if line == end_line(count) { result == count }
+  claim every end: End {
+    if line == end_line(end.count, end.checksum) { result == end }
   }
 
-  (try (try line.strip_prefix("end (")).strip_suffix(" held)")).to_int()
+  var rest = try (try line.strip_prefix("end (")).strip_suffix(")")
+  count = read_number(edit rest, " held") catch _ { return none }
+  if rest.is_empty() { return End { count, checksum: none } }
+  End { count, checksum: try (try rest.strip_prefix(", checksum ")).to_int() }
 }
 
 fn read_report(line: Str) -> Report fails LoadProblem {
@@ -266,7 +316,7 @@ pub spec fn Sequence.holds_the_same_as(self, other: Sequence) -> Bool {
   @ids_given() == other.ids_given() and every id: ReportId { @report(id) == other.report(id) }
 }
 
-// Whether a text has the lines that a sequence is saved as.
+// Whether a text has the lines that a sequence is saved as, in either layout.
 pub spec fn Sequence.is_saved_as(self, text: [u8]) -> Bool {
   any saved: Saved {
     @is_listed_in(saved) and are_lines_of(text.line_list(), saved)
@@ -291,21 +341,39 @@ spec fn are_lines_of(lines: [[u8]], saved: Saved) -> Bool {
   spec count = saved.reports.size
   lines.size == count + 3
     and start_lines_of(lines, saved, count)
-    and lines[count + 2] == end_line(count)
+    and lines[count + 2] == end_line(count, checksum_due(lines[..count + 2]))
 }
+
+// Whether some lines are in the layout that has a checksum.
+pub spec fn is_guarded(lines: [[u8]]) -> Bool { lines.size > 0 and lines[0] == heading }
+
+// The checksum that belongs in the end line below some lines.
+spec fn checksum_due(above: [[u8]]) -> Int? {
+  if above.size > 0 and above[0] == unguarded_heading { return none }
+  Int(crc.crc32_of(0, joined(above)))
+}
+
+spec fn joined(lines: [[u8]]) -> [u8] { lines.flat_map(line => line + "\n") }
 
 // Whether some lines begin as the saved text does, up to this many reports.
 spec fn start_lines_of(lines: [[u8]], saved: Saved, count: Int) -> Bool {
   0 <= count <= saved.reports.size
     and lines.size >= count + 2
-    and lines[0] == heading
+    and (lines[0] == heading or lines[0] == unguarded_heading)
     and lines[1] == ids_given_line(saved.last_id)
     and every at in 0..count { is_line_of(lines[at + 2], saved.reports[at]) }
 }
 
 spec fn ids_given_line(count: Int) -> [u8] { "ids given: ".bytes + signed_decimal(count) }
 
-spec fn end_line(count: Int) -> [u8] { "end (".bytes + signed_decimal(count) + " held)" }
+spec fn end_line(count: Int, checksum: Int?) -> [u8] {
+  spec start = "end (".bytes + signed_decimal(count) + " held"
+  if checksum is some(sum) {
+    start + ", checksum " + signed_decimal(sum) + ")"
+  } else {
+    start + ")"
+  }
+}
 
 spec fn is_line_of(line: [u8], report: Report) -> Bool {
   spec start = before_label(report)

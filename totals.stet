@@ -11,6 +11,7 @@ must terminate
 part revision, saving, suspects
 part proofs/revision, proofs/saving, proofs/suggestions, proofs/suspects, proofs/totals
 
+import crc
 import printf { replace_control_chars }
 import ./citation as citations { cite_held, is_cited_chain }
 import ./entries as meaning { chain_implies_total }

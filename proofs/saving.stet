@@ -25,6 +25,14 @@ proof fn number_ends_at(text: Str, number: Int, separator: Str) {
   utf8_match(text, separator, size)
 }
 
+proof fn lines_join_up(text: [u8]) {
+  require has_whole_lines(text)
+  decreases text.size
+  claim joined(text.line_list()) == text
+
+  if text.size > 0 { lines_join_up(text[text.find_or_end('\n') + 1..]) }
+}
+
 // Cutting a text leaves its first lines, the last of which may be shorter.
 proof fn lines_left(whole: [u8], size: Int) {
   spec (left, lines) = (whole[..size].line_list(), whole.line_list())

@@ -37,13 +37,26 @@ fn reloaded(shape: Str, ranges: [Range], label: Str = "meter") -> Sequence {
   check(loaded.reports() == days.reports(), "reports")
   check(loaded.known_totals() == days.known_totals(), "totals")
 
-  cut = text.first_bytes(text.size - 2)
-  _ = Sequence.load(cut) catch error {
-    check(error == LoadError { line: ranges.size + 3, problem: :cut_short }, "failure")
-    return loaded
-  }
+  failure = failure_of(text.first_bytes(text.size - 2))
+  check(failure == LoadError { line: ranges.size + 3, problem: :cut_short }, "failure")
+  loaded
+}
 
-  panic("a text that was cut short loaded")
+fn failure_of(text: Str) -> LoadError {
+  _ = Sequence.load(text) catch error { return error }
+  panic("a damaged text loaded")
+}
+
+// Single entries can't contradict each other, so only the checksum shows the change.
+fn change_middle_total(entries: [Range]) {
+  count = entries.size
+  days = reloaded("single entries", entries)
+  check(days.total(between(0, count)) == 10 * count, "whole total")
+
+  middle = "id {count / 2 + 1}: {entries[count / 2]} = "
+  text = days.save().replace(middle + "10", middle + "11")
+  failure = timed("a changed total, load", count, () => failure_of(text))
+  check(failure == LoadError { line: count + 3, problem: :changed }, "failure")
 }
 
 fn main() {
@@ -53,6 +66,7 @@ fn main() {
   }
 
   entries = List.filled_by(count, at => between(at, at + 1))
+  change_middle_total(entries)
   days = reloaded("even entries, then odd", entries.sorted_by(range => range.start % 2))
   check(days.total(between(0, count)) == 10 * count, "whole total")
   first_odd = days.report(ReportId { number: count.ceil_div(2) + 1 })

@@ -36,11 +36,48 @@ test "a text that's partly written over an older one fails to load, or is one of
   }
 }
 
-test "a changed total, label or count of ids fails to load" {
-  (was, now) =
-    each(("= 70", "= 7"), ("= 70", "= 71"), ("landlord", "landlady"), ("given: 3", "given: 4"))
+test "a changed number, label, id or count of ids fails to load as changed" {
+  (was, now) = each(
+    ("= 70", "= 7"),
+    ("= 70", "= 71"),
+    ("landlord", "landlady"),
+    ("given: 3", "given: 4"),
+    ("5..14", "5..15"),
+    ("layout 2", "layout 1"),
+    ("checksum ", "checksum 1"),
+  )
+  days = each(the_three("week"), Sequence.load(unguarded_three))
+  expect Sequence.load(days.save().replace(was, now)) fails LoadError { line: 6, problem: :changed }
+}
 
-  expect Sequence.load(the_three("week").save().replace(was, now)) fails LoadError { line: 6, .. }
+test "a changed id fails to load as changed" {
+  var days = the_three()
+  _ = days.withdraw(id(2))
+  expect Sequence.load(days.save().replace("id 3", "id 2")) fails LoadError {
+    line: 5,
+    problem: :changed,
+  }
+}
+
+test "a new text with the end line of layout 1 says that it was changed" {
+  expect Sequence.load(unguarded_three.replace("layout 1", "layout 2")) fails LoadError(error)
+    and "{error}"
+      == "line 6: the text has been changed since it was saved, as its checksum doesn't match"
+}
+
+test "a lost character or a wrong digit anywhere fails to load, or does no harm" {
+  text = the_three("week").save()
+  for at, c in text.bytes {
+    for patch in if c.is_digit() { "0 1 2 3 4 5 6 7 8 9 ".split(' ').list() } else { [""] } {
+      loaded = Sequence.load(text[..at] + patch + text[at + 1..]) catch _ { continue }
+      expect is_the_same(loaded, the_three("week"))
+    }
+  }
+}
+
+test "a text in layout 1 still loads, unguarded" {
+  expect is_the_same(Sequence.load(unguarded_three), the_three("week"))
+  expect Sequence.load(unguarded_three.replace("= 70", "= 7")).total(Range(0, 14)) == 50
 }
 
 // Adds a few reports, and may withdraw one. Small numbers make texts of much the same shape.

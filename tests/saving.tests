@@ -3,6 +3,16 @@ import totals { Conflict, LoadError, Offer, Range, Report, Sequence, Sign, Step 
 import ./corrections { id, offer, the_three }
 
 const three_saved = """
+  sequence known by totals, layout 2
+  ids given: 3
+  id 1: 0..7 = 70 "first week"
+  id 2: 5..14 = 95 "landlord"
+  id 3: 5..7 = 52 "note"
+  end (3 held, checksum 1238500032)
+
+  """
+
+const three_in_layout_1 = """
   sequence known by totals, layout 1
   ids given: 3
   id 1: 0..7 = 70 "first week"
@@ -32,7 +42,7 @@ test "the text has the held reports in order, and counts the ids of withdrawn on
     `id 2: 5..14 = 95 "landlord"`,
     `id 3: 5..7 = 52 "note"`,
     `id 4: -3..-1 = -8 ""`,
-    "end (3 held)",
+    "end (3 held, checksum 3723235153)",
   ]
 }
 
@@ -114,7 +124,8 @@ test "a fresh sequence reloads as one" {
 }
 
 test "a text still loads once an editor has changed its line breaks or added a byte order mark" {
-  text = each(three_saved.replace("\n", "\r\n"), "\u{feff}" + three_saved, three_saved.trim_end())
+  saved = each(three_saved, three_in_layout_1)
+  text = each("", "\u{feff}") + each(saved, saved.trim_end()).replace("\n", each("\n", "\r\n"))
   expect Sequence.load(text).save() == three_saved
 }
 
@@ -122,7 +133,8 @@ expect Sequence.load("") fails LoadError { line: 1, problem: :cut_short }
 expect Sequence.load("hello") fails LoadError { line: 1, problem: :bad_heading }
 
 test "a text that's cut short fails on the line where it stops" {
-  text = each(three_saved, Sequence().save(), labeled(awkward_labels + awkward_labels).save())
+  awkward = labeled(awkward_labels + awkward_labels)
+  text = each(three_saved, three_in_layout_1, Sequence().save(), awkward.save())
   for size in 0..text.size - 1 {
     cut = text.first_bytes(size)
     expect Sequence.load(cut) fails LoadError { line, problem: :cut_short }
@@ -135,10 +147,13 @@ fn failure_of(lines: [Str]) -> Text {
   "loaded"
 }
 
-// What's printed when one line of the three's text is replaced.
+// What's printed when one line of the three's text is replaced. That's the same in both layouts,
+// since any other failure comes before the checksum's.
 fn failure_with(line: Int, replacement: Str) -> Text {
-  var lines = three_saved.lines()
+  var lines = three_saved.lines(), older_lines = three_in_layout_1.lines()
   lines[line - 1] = replacement
+  older_lines[line - 1] = replacement
+  expect failure_of(lines) == failure_of(older_lines)
   failure_of(lines)
 }
 
@@ -165,8 +180,8 @@ test "a report's line needs all its parts, and numbers that fit an Int" {
     == `line 4: expected a report, as in id 1: 0..7 = 70 "label", or the end line`
 }
 
-expect failure_with(1, "sequence known by totals, layout 2")
-  == `line 1: expected the heading "sequence known by totals, layout 1"`
+expect failure_with(1, "sequence known by totals, layout 3")
+  == `line 1: expected the heading "sequence known by totals, layout 2"`
 
 expect failure_with(2, "ids given: -1")
   == `line 2: expected the number of ids given, as in "ids given: 3"`
@@ -185,7 +200,7 @@ expect failure_with(4, `id 2: 5..14 = 95 "a" b`)
   == "line 4: the label isn't in quotes, or has a bad escape or a stray quotation mark"
 
 test "a lost line, or a second text after the first, doesn't go unnoticed" {
-  lines = three_saved.lines()
+  lines = each(three_saved, three_in_layout_1).lines()
   expect failure_of(lines[..3] + lines[4..])
     == "line 5: the end line says 3 held, but the text has 2"
   expect failure_of(lines + lines) == "line 7: there's more text after the end line"
@@ -218,11 +233,12 @@ test "any reports come back, and no start of their text loads" (offers: [Offer; 
 test "a damaged text is refused at or after the damage, or still has all its reports" (
   noise: Text,
 ) {
-  start = Sim.below(three_saved.size)
-  end = min(start + Sim.below(4), three_saved.size)
-  text = three_saved[..start] + sim.one_of([noise, "", "1", "-", "\n", "\""]) + three_saved[end..]
+  saved = each(three_saved, three_in_layout_1)
+  start = Sim.below(saved.size)
+  end = min(start + Sim.below(4), saved.size)
+  text = saved[..start] + sim.one_of([noise, "", "1", "-", "\n", "\""]) + saved[end..]
   days = Sequence.load(text) catch error {
-    expect three_saved[..start].count("\n") < error.line <= text.count("\n") + 1
+    expect saved[..start].count("\n") < error.line <= text.count("\n") + 1
     return
   }
 
@@ -230,7 +246,7 @@ test "a damaged text is refused at or after the damage, or still has all its rep
 }
 
 test "the highest id is saved and loaded like any other" {
-  var days = Sequence.load(three_saved.replace("given: 3", "given: {Int.max_value() - 1}"))
+  var days = Sequence.load(three_in_layout_1.replace("given: 3", "given: {Int.max_value() - 1}"))
   expect days.add(Range(14, 15), 9, "last") == id(Int.max_value())
   expect reloaded(days).reports() == days.reports()
 }
