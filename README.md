@@ -208,8 +208,10 @@ These hold for any ranges, and after any amount of adding, withdrawing, revising
 
 **Saving and loading**
 - The text that `save` returns always loads. The loaded sequence holds exactly the reports that were saved, under the same ids and whatever their labels. It gives the same totals and the same next id.
+- A text that was saved in layout 1 loads just as exactly.
 - The text has one line for each held report, in order, and three other lines.
 - If the text loses its end, it fails to load, unless it has only lost its final line break. Then it loads with the same reports.
+- If one byte is replaced in any line above the end line, the text fails to load. That leaves out a line feed that's replaced, and a byte that becomes a carriage return.
 - If any other text loads, its reports agree too, and the other rules here hold for them.
 
 **Lists**
@@ -233,7 +235,7 @@ proved.stet has the laws that take several calls, such as measuring what's sugge
 - They suppose that memory doesn't run out, and that the sequence doesn't wear out. It wears out when a counter or a stored running total no longer fits its type. That's checked as each call runs, and the call panics rather than give a wrong answer.
 - By an estimate, wearing out takes 2^61 steps of work. That it doesn't happen sooner is only tested, with up to 200,000 reports. But a text whose `ids given` has been edited to be at or near the highest Int loads, and then `add`, `revise` or `suspects` can panic at once.
 - A loaded sequence only knows the ids that had been given when its text was saved, and gives any later ones again. So save before you rely on a new id.
-- A lost end is the only damage to saved text that's proved to be noticed.
+- A lost end and one replaced byte are the only damage that's proved to be noticed. The rest of the checksum's limit is a known property of CRC-32.
 - Your own code panics if it passes a negative limit, or writes a backward range as `Range { start, end }`. For a range from input, call `Range(start, end)`, which fails instead.
 - `stet add` reports one call of `panic`, which is for wearing out, and one unproved guard. The guard is on a search's count of links, and the claims prove that it never fails.
 - A project that imports the package proves its claims about panics again when it's first released, which takes some 30 s. `stet prove deps` proves all the claims there, and slow/prove-deps.sh tries that.

@@ -123,6 +123,24 @@ pub fn load_cut_text(sequence: Sequence, cut: Str, id: ReportId) -> Bool {
   not is_too_short and loaded.report(id) == sequence.report(id)
 }
 
+// Saved text never loads once one byte of a line above its end line has been replaced. A carriage
+// return is left out, since one can be a part of a line break.
+pub fn load_changed_text(sequence: Sequence, changed: Str, at: Size) -> Bool {
+  claim result
+
+  text = sequence.save()
+  if changed.size != text.size or at >= text.size { return true }
+  is_above_end_line = text[at] != '\n' and text.bytes[at..text.size - 1].has('\n')
+  is_replaced = changed[at] != text[at] and changed[at] != '\r'
+  is_alone = every other in 0..text.size { other == at or changed[other] == text[other] }
+  if not (is_above_end_line and is_replaced and is_alone) { return true }
+
+  prove changed.bytes == text.bytes.with_item_at(at, changed[at])
+  proof sequence.checksum_shows_change(text, at, changed[at])
+  _ = Sequence.load(changed) catch _ { return true }
+  false
+}
+
 // Whether a sequence knows what it did before, and these readings, and nothing more.
 spec fn has_measured(before: Sequence, after: Sequence, ranges: [Range], readings: [Int]) -> Bool {
   every entries: Entries {

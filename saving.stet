@@ -112,6 +112,7 @@ pub fn Sequence.load(text: Str) -> Sequence fails LoadError {
   }
 
   claim if succeeds { has_end_line(text) }
+  claim if is_unlike_its_checksum(text) { fails }
 
   lines = text.lines()
   saved = read_lines(lines) catch LoadError(error) { fail allowing_for_cut(text, error) }
@@ -395,6 +396,17 @@ spec fn before_label(report: Report) -> [u8] {
 // Whether every line ends with just a line feed.
 pub spec fn has_whole_lines(text: [u8]) -> Bool {
   not text.has('\r') and (text.size == 0 or text[text.size - 1] == '\n')
+}
+
+// Whether a text's end line has a checksum, and the lines above it have another. Saved text has no
+// byte order mark, so this leaves those out.
+pub spec fn is_unlike_its_checksum(text: [u8]) -> Bool {
+  spec lines = text.line_list()
+  lines.size > 0 and not lines[0].starts_with("\u{feff}") and any end: End {
+    end.checksum is not none
+      and lines[lines.size - 1] == end_line(end.count, end.checksum)
+      and end.checksum != checksum_due(lines[..lines.size - 1])
+  }
 }
 
 // Whether a text's last line looks like an end line.

@@ -72,3 +72,41 @@ proof fn without_final_break(text: [u8]) {
   spec end = text.find_or_end('\n')
   if end < text.size - 1 { without_final_break(text[end + 1..]) }
 }
+
+proof fn starts_with_first_line(text: [u8]) {
+  require text.size > 0
+  claim text.line_list().size > 0 and text.line_list()[0].is_prefix_of(text)
+}
+
+// The changed text has the same end line, and the checksum of what's above that has changed.
+pub proof fn Sequence.checksum_shows_change(self, text: [u8], at: Int, byte: u8) {
+  require @is_saved_as(text), has_whole_lines(text), is_guarded(text.line_list())
+  require 0 <= at < text.size, text[at] != '\n', text[at..text.size - 1].has('\n')
+  require byte != text[at], byte != '\r'
+  claim is_unlike_its_checksum(text.with_item_at(at, byte))
+
+  spec lines = text.line_list()
+  spec (above, last) = (joined(lines[..lines.size - 1]), lines[lines.size - 1])
+  spec end = End { count: lines.size - 3, checksum: Int(crc.crc32_of(0, above)) }
+  prove last == end_line(end.count, end.checksum)
+  number_is_plain(end.count)
+  number_is_plain(Int(crc.crc32_of(0, above)))
+  prove is_one_line(last)
+  lines_join_up(text)
+  prove text == above + last + "\n"
+  prove at < above.size - 1
+
+  spec changed = above.with_item_at(at, byte)
+  prove has_whole_lines(changed)
+  prove text.with_item_at(at, byte) == changed + last + "\n"
+  prove (changed + last + "\n").line_list() == changed.line_list() + [last]
+  lines_join_up(changed)
+  crc.crc32_shows_change(0, above, at, byte)
+  prove end.checksum != checksum_due(changed.line_list())
+  spec after = text.with_item_at(at, byte).line_list()
+  prove after[..after.size - 1] == changed.line_list() and after[after.size - 1] == last
+  starts_with_first_line(text)
+  starts_with_first_line(text.with_item_at(at, byte))
+  prove text[0] == 's' and text[1] == 'e'
+  prove after[0].size < 2 or after[0][0] == 's' or after[0][1] == 'e'
+}
