@@ -1,18 +1,7 @@
 // Saved text that's been damaged mustn't load as something that nobody saved.
 import sim
 import totals { LoadError, Range, Sequence }
-import ./corrections { id, offer, the_three }
-
-// What `the_three("week")` was saved as in layout 1.
-const unguarded_three = """
-  sequence known by totals, layout 1
-  ids given: 3
-  id 1: 0..7 = 70 "week"
-  id 2: 5..14 = 95 "landlord"
-  id 3: 5..7 = 52 "note"
-  end (3 held)
-
-  """
+import ./corrections { id, offer, the_three, unguarded_three }
 
 fn is_the_same(take a: Sequence, take b: Sequence) -> Bool {
   a.reports() == b.reports() and a.add(Range(0, 0), 0, "") == b.add(Range(0, 0), 0, "")
