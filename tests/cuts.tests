@@ -1,4 +1,5 @@
 // A text is called cut short when it has lost its end, and not otherwise.
+import sim
 import totals { LoadError, Sequence }
 import ./corrections { the_three, unguarded_three }
 
@@ -16,4 +17,21 @@ test "text in place of the final line break fails as it does before one" {
 test "a text with CR LF loads without its last LF" {
   text = each(unguarded_three, the_three("week").save()).replace("\n", "\r\n").trim_suffix("\n")
   expect outcome(text) == the_three("week").save()
+}
+
+test "once the end line is all there, the final line break makes no difference" (noise: Text) {
+  saved = each(unguarded_three, the_three().save(), Sequence().save())
+  var lines = saved.lines().map(line => "{line}")
+  end = lines.pop() else panic("there's no end line")
+
+  // The lines above it may be wrong, and so may the end line's number and what's around it.
+  if Sim.below(3) == 0 { lines.truncate(Sim.below(lines.size)) }
+  if Sim.below(3) == 0 { lines.insert(Sim.below(lines.size + 1), noise) }
+  lines.push(
+    sim.one_of(["", " "]) + end.replace(" held", sim.one_of([" held", "1 held", "x held"]))
+  )
+  text = lines.join(sim.one_of(["\n", "\r\n"])) + sim.one_of(["", " ", noise + ".", "\r\r."])
+
+  for ending in ["", "\r", "\r\n"] { expect outcome(text + ending) == outcome(text + "\n") }
+  expect not outcome(text).ends_with("the text stops before its end line is complete")
 }
