@@ -120,7 +120,7 @@ The saved text is the first five of those lines. Its layout is:
 
 Numbers are decimal Ints, and may have a sign. In a label, `\"`, `\\`, `\n`, `\r` and `\t` stand for a quotation mark, a backslash, a line feed, a carriage return and a tab. Any other control character, line separator or direction mark is written as `\u` and four hex digits, and everything else as it is.
 
-Each line ends with a line feed. `load` also takes CR LF, a byte order mark at the start, and a text without its final line break. Those aren't damage, since the checksum is of the lines in UTF-8, each with a line feed, and without the mark. It takes no blank lines or extra spaces.
+Each line ends with a line feed. `load` also takes CR LF, a byte order mark at the start, and a text without its final line break or the LF of it. Those aren't damage, since the checksum is of the lines in UTF-8, each with a line feed, and without the mark. It takes no blank lines or extra spaces.
 
 **The checksum's limit.** It always notices a change that lies within four bytes in a row and keeps the length, such as one wrong digit. It misses any other accidental damage about once in four billion times. It doesn't notice forgery, since anyone can work out a new checksum, or that the whole text has been replaced by an older one.
 
@@ -130,7 +130,7 @@ A `LoadError` has the `line`, counting from 1, and the `problem`. It names the f
 
 | Problem | What's wrong |
 |-|-|
-| `:cut_short` | The text stops on this line, before its end line is complete. |
+| `:cut_short` | The text stops on this line, before its end line is complete. Once that has its closing parenthesis, a final line break makes no difference to the problem. |
 | `:bad_heading`, `:bad_ids_given`, `:bad_report`, `:bad_label` | That part isn't written as above. |
 | `:backward_range(range)` | The range ends before it starts. |
 | `:id_out_of_order(id)`, `:id_not_given(id)` | The id is below 1 or doesn't rise, or it's above N. |
@@ -251,5 +251,6 @@ Random histories are compared with Gaussian elimination. Each uses eight boundar
 - Text that isn't in the layout fails to load, as does one that has lost a line from its middle. A failure to load names the right line and problem. REVIEWS.md has the known exceptions.
 - A text in layout 2 that's damaged at random, or mixed with an older one, fails to load or loads exactly as it was saved.
 - CR LF and a byte order mark are accepted.
+- A text with a whole end line isn't called cut short.
 
 The times and the memory under Speed were measured, and no test holds the code to them. But test/corrections.stet and test/saving.stet fail if one of their calls takes over 5 s in a development build.

@@ -114,19 +114,29 @@ pub fn Sequence.load(text: Str) -> Sequence fails LoadError {
   claim if succeeds { has_end_line(text) }
   claim if is_unlike_its_checksum(text) { fails }
 
-  lines = text.lines()
+  lines = lines_of(text)
   saved = read_lines(lines) catch LoadError(error) { fail allowing_for_cut(text, error) }
   sequence = restore(saved)
   if not has_right_checksum(lines) { fail LoadError { line: lines.size, problem: :changed } }
   sequence
 }
 
+// A carriage return at the very end is what's left of a CR LF, and isn't a part of the last line.
+fn lines_of(text: Str) -> List<Str> {
+  var lines = text.lines()
+  if text.ends_with("\r") and lines.pop() is some(last) { lines.push(last.trim_suffix("\r")) }
+  lines
+}
+
 // Whatever follows the last line break may be just the start of a good line.
 fn allowing_for_cut(text: Str, error: LoadError) -> LoadError {
   last_line = text.count("\n") + 1
+  (_, after_last_break) = text.cut_last('\n')
   is_cut = error.line >= last_line and match error.problem {
     :bad_heading => heading.starts_with(text) or unguarded_heading.starts_with(text)
-    :cut_short | :bad_ids_given | :bad_report | :bad_label => true
+    // Outside a label, only a whole end line has a closing parenthesis.
+    :bad_ids_given | :bad_report => not (after_last_break else text).has(')')
+    :cut_short | :bad_label => true
     else => false
   }
 
@@ -409,9 +419,10 @@ pub spec fn is_unlike_its_checksum(text: [u8]) -> Bool {
   }
 }
 
-// Whether a text's last line looks like an end line.
+// Whether a text's last line looks like an end line, which may have half of a CR LF after it.
 pub spec fn has_end_line(text: [u8]) -> Bool {
-  text.line_list().last() is some(last) and is_end_line(last)
+  text.line_list().last() is some(last)
+    and (is_end_line(last) or (text.ends_with("\r") and is_end_line(last[..max(last.size - 1, 0)])))
 }
 
 spec fn is_end_line(line: [u8]) -> Bool {
