@@ -35,3 +35,13 @@ test "once the end line is all there, the final line break makes no difference" 
   for ending in ["", "\r", "\r\n"] { expect outcome(text + ending) == outcome(text + "\n") }
   expect not outcome(text).ends_with("the text stops before its end line is complete")
 }
+
+test "a cut heading is cut short, with or without a byte order mark" {
+  cut = each("sequence known", "sequence known by totals, layout 1\r", "")
+  expect Sequence.load(each("", "\u{feff}") + cut) fails LoadError { line: 1, problem: :cut_short }
+}
+
+test "a first line that no heading starts with is a bad heading" {
+  text = each("", "\u{feff}") + each("hello", "sequence known\r", "sequence known\n", "\u{feff}x")
+  expect Sequence.load(text) fails LoadError { line: 1, problem: :bad_heading }
+}
