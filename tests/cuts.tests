@@ -1,6 +1,6 @@
 // A text is called cut short when it has lost its end, and not otherwise.
 import sim
-import totals { LoadError, Sequence }
+import totals { LoadError, Range, Sequence }
 import ./corrections { the_three, unguarded_three }
 
 // Returns a text's failure, or what it loads as.
@@ -44,4 +44,41 @@ test "a cut heading is cut short, with or without a byte order mark" {
 test "a first line that no heading starts with is a bad heading" {
   text = each("", "\u{feff}") + each("hello", "sequence known\r", "sequence known\n", "\u{feff}x")
   expect Sequence.load(text) fails LoadError { line: 1, problem: :bad_heading }
+}
+
+// Cuts a text that loads after each of its characters.
+fn check_every_start(text: Str) {
+  whole = Sequence.load(text).save()
+  for size in 0..text.size {
+    cut = text.first_bytes(size)
+    if cut.size >= text.trim_end().size {
+      expect outcome(cut) == whole
+    } else {
+      expect Sequence.load(cut) fails LoadError { line, problem: :cut_short }
+        and line == cut.count("\n") + 1
+    }
+  }
+}
+
+test "any start of the three's text is cut short, unless it lacks just the final line break" {
+  saved = each(unguarded_three, the_three("week").save())
+  check_every_start(each("", "\u{feff}") + saved.replace("\n", each("\n", "\r\n")))
+}
+
+test "any start of a text that loads is cut short or has lost nothing" (label: Text) {
+  var days = the_three(label)
+  _ = days.add(Range(-9, -2), -5, sim.one_of([unguarded_three, days.save(), "Zähler (電気)"]))
+
+  // Only layout 1 has room for spellings that `save` doesn't use.
+  respelled = unguarded_three
+    .replace(" 3", sim.one_of([" +3", " 003"]))
+    .replace("(3", sim.one_of(["(3", "(+3"]))
+    .replace("week", sim.one_of(["a\rb\t)\r", `\u00E4`, "end (0 held)"]))
+
+  var text = "{sim.one_of(["", "\u{feff}"])}"
+  for line in sim.one_of([days.save(), respelled]).lines() {
+    text.add(line + sim.one_of(["\n", "\r\n"]))
+  }
+
+  check_every_start(text)
 }
