@@ -14,7 +14,7 @@ None.
 8. If the reports disagree and just one is wrong, it's among the suspects. Leaving out any one suspect makes all the rest agree.
 9. A revision happens whole or not at all.
 10. Saving and then loading gives back every held report exactly, under its own id, and no others.
-11. Text that's been cut short never loads as a sequence with something missing.
+11. Any start of a text that loads either loads with nothing missing, or is called cut short.
 12. A newly saved text that's been damaged by accident fails to load, or loads exactly as it was saved, within the checksum's limit that README.md gives.
 13. Every text that was saved in layout 1 still loads, with the same reports and the same next id.
 

@@ -248,9 +248,9 @@ Random histories are compared with Gaussian elimination. Each uses eight boundar
 - A sequence stores no boundaries once its last report is withdrawn, and a revision drops those that it leaves unused.
 - The printed text of explanations, conflicts and suspects is right, and has one line for each step or suspect, whatever is in the labels.
 - A loaded sequence gives the same suggestions and suspects as the one that was saved.
-- Text that isn't in the layout fails to load, as does one that has lost a line from its middle. A failure to load names the right line and problem. REVIEWS.md has the known exceptions.
+- Text that isn't in the layout fails to load, as does one that has lost a line from its middle. A failure to load names the right line and problem.
 - A text in layout 2 that's damaged at random, or mixed with an older one, fails to load or loads exactly as it was saved.
 - CR LF and a byte order mark are accepted.
-- A text with a whole end line isn't called cut short.
+- Any start of a text that loads is called cut short, unless it has lost no more than its final line break. A text with a whole end line isn't.
 
 The times and the memory under Speed were measured, and no test holds the code to them. But test/corrections.stet and test/saving.stet fail if one of their calls takes over 5 s in a development build.

@@ -132,10 +132,11 @@ fn lines_of(text: Str) -> List<Str> {
 fn allowing_for_cut(text: Str, error: LoadError) -> LoadError {
   last_line = text.count("\n") + 1
   (_, after_last_break) = text.cut_last('\n')
+  unfinished = after_last_break else text.trim_prefix("\u{feff}")
   is_cut = error.line >= last_line and match error.problem {
-    :bad_heading => heading.starts_with(text) or unguarded_heading.starts_with(text)
+    :bad_heading => heading.starts_with(unfinished) or unguarded_heading.starts_with(unfinished)
     // Outside a label, only a whole end line has a closing parenthesis.
-    :bad_ids_given | :bad_report => not (after_last_break else text).has(')')
+    :bad_ids_given | :bad_report => not unfinished.has(')')
     :cut_short | :bad_label => true
     else => false
   }
