@@ -34,7 +34,7 @@ pub RevisionConflict is Shown {
 pub fn Sequence.revise(edit self, withdrawn: [ReportId], added: [Offer]) -> List<ReportId>
     fails NotHeld | RevisionConflict {
   spec before = old self
-  claim never panics except [worn_out]
+  claim never panics except [worn_out, out_of_ids]
   claim if fails { identical(self, before) }
 
   claim if any id in withdrawn { before.report(id) is none } { fails NotHeld(_) }

@@ -104,7 +104,7 @@ pub LoadProblem is Shown {
 // layout, otherwise at the first report that contradicts those above it, and otherwise at the end
 // line if its checksum doesn't match.
 pub fn Sequence.load(text: Str) -> Sequence fails LoadError {
-  claim never panics except [worn_out]
+  claim never panics except [worn_out, out_of_ids]
   claim every original: Sequence {
     if original.is_saved_as(text) { succeeds and result.holds_the_same_as(original) }
   } by {

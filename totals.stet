@@ -17,7 +17,7 @@ import ./citation as citations { cite_held, is_cited_chain }
 import ./entries as meaning { chain_implies_total }
 import ./groups { Group, Groups }
 import ./labels { is_quoted, quote, quoted_is_one_line, unquote }
-import ./limits { worn_out }
+import ./limits { out_of_ids, worn_out }
 import ./network { Network, Reached, keys_of }
 import ./report as reports { is_chain }
 
@@ -80,7 +80,7 @@ pub fn Sequence.new() -> Sequence {
 // is kept too, since it still counts if they're withdrawn.
 pub fn Sequence.add(edit self, range: Range, total: Int, source: Str) -> ReportId fails Conflict {
   spec before = old self
-  claim never panics except [worn_out]
+  claim never panics except [worn_out, out_of_ids]
   claim fails == (before.total(range) is some(known) and known != total)
   claim if fails { identical(self, before) }
   claim if fails Conflict(conflict) {
@@ -118,7 +118,7 @@ pub fn Sequence.add(edit self, range: Range, total: Int, source: Str) -> ReportI
     }
   }
 
-  @last_id = @last_id.checked_add(1) else worn_out()
+  @last_id = @last_id.checked_add(1) else out_of_ids()
   id = ReportId { number: @last_id }
   @network.insert(Report { id, range, total, source })
   id

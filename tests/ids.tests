@@ -1,6 +1,7 @@
 // A call that gives no id has to work even when none is left.
-import totals { RevisionConflict, Sequence }
-import ./corrections { offer }
+import sim
+import totals { Offer, RevisionConflict, Sequence }
+import ./corrections { id, offer }
 
 // Holds only id 1, 0..7 = 70.
 fn with_ids_given(count: Int) -> Sequence {
@@ -28,5 +29,47 @@ test "a revision is refused when no id is left, as it is otherwise" {
     place: 1,
     implied_total: 113,
     ..,
+  }
+}
+
+// Most of these agree, and they often meet.
+fn draw_offers(most: Size) -> List<Offer> {
+  List.filled_by(Sim.below(most + 1), _ => {
+    (start, size) = (Sim.below(5), Sim.below(4))
+    offer(start, start + size, 10 * size + Int(Sim.below(5) == 0))
+  })
+}
+
+// Loads a text in layout 1, since a checksum would show that the count had been raised.
+fn reloaded_with(days: Sequence, ids_given: Int) -> Sequence {
+  lines = days.save().lines()
+  reports = lines[2..lines.size - 1]
+  above = "sequence known by totals, layout 1\nids given: {ids_given}\n"
+  Sequence.load(above + reports.map(line => "{line}\n").join("") + "end ({reports.size} held)")
+}
+
+test "the number of ids left changes no answer, until a call has to give one" (_seed: u8) {
+  var days = with_ids_given(sim.one_of([1, Int.max_value() - 20]))
+  for offer in draw_offers(8) {
+    _ = days.add(offer.range, offer.total, "") catch _ { continue }
+  }
+
+  (offered, ids_left) = (draw_offers(5), Sim.below(4))
+  var plenty = reloaded_with(days, Int.max_value() - 10)
+  var few = reloaded_with(days, Int.max_value() - ids_left)
+  expect few.suspects(offered) == plenty.suspects(offered)
+
+  withdrawn = days.reports().map(report => report.id).filter(_ => Sim.below(4) == 0)
+  _ = plenty.revise(withdrawn, offered) catch refusal {
+    before = few.save()
+    expect few.revise(withdrawn, offered) fails failure and "{failure}" == "{refusal}"
+    expect few.save() == before
+    return
+  }
+
+  if offered.size <= ids_left {
+    first = Int.max_value() - ids_left
+    expect few.revise(withdrawn, offered) == List.filled_by(offered.size, at => id(first + at + 1))
+    expect few.known_totals() == plenty.known_totals()
   }
 }
