@@ -41,4 +41,4 @@ None.
 - A loaded sequence gives the same totals, suggestions and suspects, and the same next id. Where two chains are equally short, it may show either.
 - Text fails to load if it isn't in the layout, if it's been cut short by more than a final line break, if its reports contradict each other, or, last of all, if its checksum shows that it was changed. The failure can be caught, and says what's wrong and on which line, counting from 1.
 - With 35,040 reports, saving and loading each take under a second.
-- Loading takes any count of ids given that fits an Int, so that every sequence that can be saved can be loaded. If the ids then run out, the call that needs one panics rather than give one again.
+- Loading takes any count of ids given that fits an Int, so that every sequence that can be saved can be loaded. If the ids then run out, a call that would give one panics rather than give one again. Asking for the suspects, or a report or revision that's refused, answers as for any other count.

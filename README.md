@@ -227,17 +227,18 @@ These hold for any ranges, and after any amount of adding, withdrawing, revising
 - If there are fewer of them than the limit, they settle every entry of the range. Otherwise they settle every entry up to the last of them.
 
 **Finishing**
-- Every call ends. The package only panics if a sequence wears out (see below), and only in `add`, `withdraw`, `revise`, `suspects` or `load`.
+- Every call ends. The package only panics if a sequence wears out or runs out of ids (see below), and only in `add`, `withdraw`, `revise`, `suspects` or `load`.
+- `suspects` and `withdraw` never run out of ids, however many have been given.
 
 proved.stet has the laws that take several calls, such as measuring what's suggested and then asking again.
 
 ## Where the proofs stop
-- They suppose that memory doesn't run out, and that the sequence doesn't wear out. It wears out when a counter or a stored running total no longer fits its type. That's checked as each call runs, and the call panics rather than give a wrong answer.
-- By an estimate, wearing out takes 2^61 steps of work. That it doesn't happen sooner is only tested, with up to 200,000 reports. But a text whose `ids given` has been edited to be at or near the highest Int loads, and then `add`, `revise` or `suspects` can panic at once.
+- They suppose that memory doesn't run out, and that the sequence doesn't wear out or run out of ids. It wears out when a counter or a stored running total no longer fits its type, and the last id is the highest Int. That's checked as each call runs, and the call panics rather than give a wrong answer.
+- By an estimate, wearing out takes 2^61 steps of work. That it doesn't happen sooner is only tested, with up to 200,000 reports. But a text whose `ids given` is at or near the highest Int loads, and then an `add` or a `revise` that would be accepted panics if too few ids are left.
 - A loaded sequence only knows the ids that had been given when its text was saved, and gives any later ones again. So save before you rely on a new id.
 - A lost end and one replaced byte are the only damage that's proved to be noticed. The rest of the checksum's limit is a known property of CRC-32.
 - Your own code panics if it passes a negative limit, or writes a backward range as `Range { start, end }`. For a range from input, call `Range(start, end)`, which fails instead.
-- `stet add` reports one call of `panic`, which is for wearing out, and one unproved guard. The guard is on a search's count of links, and the claims prove that it never fails.
+- `stet add` reports two calls of `panic`, for wearing out and for running out of ids, and one unproved guard. The guard is on a search's count of links, and the claims prove that it never fails.
 - A project that imports the package proves its claims about panics again when it's first released, which takes some 30 s. `stet prove deps` proves all the claims there, and slow/prove-deps.sh tries that.
 
 ## What's only tested
@@ -245,6 +246,7 @@ Random histories are compared with Gaussian elimination. Each uses eight boundar
 - No smaller set of reports implies a total than its shortest chain.
 - No fewer measurements would settle a range's values, and a lower limit gives the start of the same list.
 - After a revision, ties between equally short chains fall just as they would after the single calls.
+- `load` doesn't run out of ids, and nor does a revision that's refused.
 - A sequence stores no boundaries once its last report is withdrawn, and a revision drops those that it leaves unused.
 - The printed text of explanations, conflicts and suspects is right, and has one line for each step or suspect, whatever is in the labels.
 - A loaded sequence gives the same suggestions and suspects as the one that was saved.

@@ -64,22 +64,81 @@ pub fn Sequence.revise(edit self, withdrawn: [ReportId], added: [Offer]) -> List
 
   // Undoing a failed revision would reorder the links, and so change which chains are found. That's
   // why it's made on a draft.
-  var draft = @without(withdrawn)
-  ids = draft.add_all(added)
-  proof revised_allows(before, draft, withdrawn, added)
-  self = draft
+  Draft { network, groups } = @draft(withdrawn, added)
+  last_id = @last_id.checked_add(added.size) else out_of_ids()
+  ids = List.filled_by(added.size, place => ReportId { number: @last_id + place + 1 })
+  proof revised_allows(before, network, withdrawn, added, @last_id)
+  self = Sequence { network, groups, last_id }
   ids
+}
+
+// The reports that a revision would leave. Unlike a sequence, it may hold them under any ids.
+type Draft { network: Network, groups: Groups }
+  claim levels_fit(@network, @groups)
+  claim groups_are_joined(@network, @groups)
+
+// Tries a revision on a copy. It gives no ids, so it works even if there aren't enough left.
+fn Sequence.draft(self, withdrawn: [ReportId], added: [Offer]) -> Draft fails RevisionConflict {
+  claim if fails RevisionConflict(conflict) { @is_refused_by(withdrawn, added, conflict) }
+  claim if succeeds {
+    is_drafted(result.network, self, withdrawn, added, @draft_base(added.size))
+  }
+
+  base = @draft_base(added.size)
+  var draft = @without(withdrawn)
+  for place, offer in added {
+    invariant is_drafted(draft.network, self, withdrawn, added[..place], base)
+
+    Offer { range, total, source } = offer
+    if draft.groups.total(range.start, range.end) is some(implied_total)
+        and implied_total != total {
+      // Reports hold a group together, so neither end is on an island without the other.
+      :chain(chain) = draft.network.route(range.start, range.end) else never
+      steps = chain.map(step => cited_step(step, base, place))
+      refusal = RevisionConflict { place, refused: offer, implied_total, steps }
+      proof conflict_is_cited(self, draft, withdrawn, added, base, chain, refusal)
+      fail refusal
+    }
+
+    draft.insert(Report { id: ReportId { number: base + 1 + place }, range, total, source })
+  }
+
+  draft
+}
+
+// Adds a report that agrees with the others, under the id that it comes with.
+fn Draft.insert(edit self, take report: Report) {
+  spec added = old report
+  proved require not @network.reports.has(report.id)
+  proved require (@groups.total(report.range.start, report.range.end) else report.total)
+    == report.total
+  claim every id: ReportId {
+    @network.reports.get(id)
+      == if id == added.id { some(added) } else { (old self).network.reports.get(id) }
+  }
+
+  if @groups.total(report.range.start, report.range.end) is none {
+    proof chains_stay_in_groups(@network, @groups, report.range)
+    join_ends(edit @groups, @network, report.range, report.total)
+  }
+
+  @network.insert(report)
+}
+
+// A draft holds the offered reports under the ids after this number. Those are the next ones, or if
+// too few are left, negative ones, which no held report has.
+fn Sequence.draft_base(self, offer_count: Size) -> Int {
+  if @last_id <= Int.max_value() - offer_count { @last_id } else { -1 - offer_count }
 }
 
 // Returns what would be left after some withdrawals. Regrouping once at the end saves the search
 // that `withdraw` makes each time, which may visit every report.
-fn Sequence.without(self, withdrawn: [ReportId]) -> Sequence {
-  claim result.last_id == @last_id
+fn Sequence.without(self, withdrawn: [ReportId]) -> Draft {
   claim every id: ReportId {
-    result.report(id) == if withdrawn.has(id) { none } else { @report(id) }
+    result.network.reports.get(id) == if withdrawn.has(id) { none } else { @report(id) }
   }
 
-  if withdrawn.is_empty() { return self }
+  if withdrawn.is_empty() { return Draft { network: @network, groups: @groups } }
 
   var network = copy @network
   for at, id in withdrawn {
@@ -92,7 +151,7 @@ fn Sequence.without(self, withdrawn: [ReportId]) -> Sequence {
 
   proof what_is_left_agrees(self, network)
   groups = groups_for(network)
-  Sequence { network, groups, last_id: @last_id }
+  Draft { network, groups }
 }
 
 // Works out the groups of reports that agree, as if each were added in turn.
@@ -101,73 +160,26 @@ fn groups_for(network: Network) -> Groups {
   proved require every id, _ in network.reports { id.number >= 1 }
   claim levels_fit(network, result) and groups_are_joined(network, result)
 
-  var groups = Groups(), so_far = Network()
+  var so_far = Draft { network: Network(), groups: Groups() }
   for _, report in network.reports {
-    invariant levels_fit(so_far, groups) and groups_are_joined(so_far, groups)
     invariant every id: ReportId {
-      so_far.reports.get(id) == if _rest.has(id) { none } else { network.reports.get(id) }
+      so_far.network.reports.get(id) == if _rest.has(id) { none } else { network.reports.get(id) }
     }
 
-    proof next_report_fits(network, so_far, groups, report)
-    if groups.total(report.range.start, report.range.end) is none {
-      join_ends(edit groups, so_far, report.range, report.total)
-    }
-
+    proof next_report_fits(network, so_far.network, so_far.groups, report)
     so_far.insert(report)
   }
 
-  groups
+  so_far.groups
 }
 
-// Adds reports in order, and returns their ids. If one is refused, those before it are still held.
-fn Sequence.add_all(edit self, offered: [Offer]) -> List<ReportId> fails RevisionConflict {
-  spec before = old self
-  claim if fails RevisionConflict(conflict) { before.is_refused_by([], offered, conflict) }
-  claim if succeeds {
-    result.size == offered.size and @last_id == before.last_id + offered.size
-  }
-
-  claim if succeeds {
-    every place, id in result { id.number == before.last_id + 1 + place }
-  }
-
-  claim if succeeds { @is_revised_from(before, [], offered) }
-
-  last_held = @last_id
-  var ids = List<ReportId>()
-  for place, offer in offered {
-    invariant ids.size == place and @last_id == last_held + place
-    invariant @is_revised_from(before, [], offered[..place])
-
-    id = @add(offer.range, offer.total, offer.source) catch Conflict(conflict) {
-      steps = conflict.implied.steps.map(step => cited_step(step, last_held))
-      refusal = RevisionConflict {
-        place,
-        refused: offer,
-        implied_total: conflict.implied.total,
-        steps,
-      }
-
-      proof conflict_is_cited(before, self, offered, conflict.implied, refusal)
-      fail refusal
-    }
-
-    ids.push(id)
-  }
-
-  ids
-}
-
-// The ids after the last one held went to the offered reports in order, and mustn't be shown.
-fn cited_step(step: Step, last_held: Int) -> CitedStep {
-  proved require step.report.id.number - last_held <= 1 << 56
+// The ids that a draft has used for the offered reports mustn't be shown.
+fn cited_step(step: Step, base: Int, offer_count: Size) -> CitedStep {
+  proved require base + offer_count <= Int.max_value()
 
   Report { id, range, total, source } = step.report
-  origin: Origin = if id.number <= last_held {
-    :held(id)
-  } else {
-    :offered(id.number - last_held - 1)
-  }
+  is_offered = base < id.number <= base + offer_count
+  origin: Origin = if is_offered { :offered(id.number - base - 1) } else { :held(id) }
 
   CitedStep { sign: step.sign, report: Citation { origin, range, total, source } }
 }

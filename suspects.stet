@@ -109,14 +109,14 @@ fn Sequence.faulty_loop(self, offered: [Offer]) -> List<CitedStep>? {
     any entries: Entries { @would_allow([], offered, entries) }
   }
 
-  var draft = copy self
-  _ = draft.add_all(offered) catch conflict {
+  draft = @draft([], offered) catch conflict {
     back = CitedStep { sign: :minus, report: conflict.refused.cited(conflict.place) }
     proof conflict_closes_a_loop(self, offered, conflict, back)
     return conflict.steps + [back]
   }
 
-  proof draft.is_consistent()
+  proof draft_agrees(draft)
+  proof revised_allows(self, draft.network, [], offered, @draft_base(offered.size))
   none
 }
 
@@ -137,18 +137,21 @@ fn sequence_off_loop(all: [Citation], steps: [CitedStep]) -> Sequence? {
   }
 
   on_loop = Set.of(steps.map(step => step.report.origin))
-  var others = Sequence()
+  var offers = List<Offer>()
   for at, report in all {
     invariant every entries: Entries {
-      others.allows(entries) == agrees_off_loop(entries, all[..at], steps)
+      entries.agree_with_all(offers) == agrees_off_loop(entries, all[..at], steps)
     }
 
     prove on_loop.has(report.origin) == is_on_loop(steps, report.origin)
     if on_loop.has(report.origin) { continue }
-    _ = others.add(report.range, report.total, "") catch _ { return none }
+    offers.push(Offer { range: report.range, total: report.total, source: "" })
   }
 
-  others
+  empty = Sequence()
+  Draft { network, groups } = empty.draft([], offers) catch _ { return none }
+  proof revised_allows(empty, network, [], offers, 0)
+  Sequence { network, groups, last_id: offers.size }
 }
 
 // Returns what each of a loop's reports should have read, if the rest of the loop agrees with this

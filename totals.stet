@@ -113,7 +113,7 @@ pub fn Sequence.add(edit self, range: Range, total: Int, source: Str) -> ReportI
       fail Conflict { source, refused_total: total, implied: @explain_known(range) }
     }
     none => {
-      proof chains_stay_in_groups(self, range)
+      proof chains_stay_in_groups(@network, @groups, range)
       join_ends(edit @groups, @network, range, total)
     }
   }
@@ -217,7 +217,7 @@ fn Sequence.explain_known(self, range: Range) -> Explanation {
   // Reports hold a group together, so neither end is on an island without the other.
   :chain(steps) = @network.route(range.start, range.end) else never
   proof chain_implies_total(steps, range)
-  proof chain_gives_levels(self, steps, range.start, range.end)
+  proof chain_gives_levels(@network, @groups, steps, range.start, range.end)
   Explanation { range, total: steps.sum(step => step.amount()), steps }
 }
 

@@ -114,24 +114,25 @@ proof fn split_groups_hold(
   }
 }
 
-proof fn chains_stay_in_groups(sequence: Sequence, range: Range) {
+proof fn chains_stay_in_groups(network: Network, groups: Groups, range: Range) {
+  require levels_fit(network, groups)
   claim every steps: List<Step> {
-    if sequence.network.holds_all(steps) and is_chain(steps, range.start, range.end) {
-      sequence.groups.are_together(range.start, range.end)
+    if network.holds_all(steps) and is_chain(steps, range.start, range.end) {
+      groups.are_together(range.start, range.end)
     }
   } by {
-    chain_gives_levels(sequence, steps, range.start, range.end)
+    chain_gives_levels(network, groups, steps, range.start, range.end)
   }
 }
 
-proof fn chain_gives_levels(sequence: Sequence, steps: [Step], from: Int, to: Int) {
+proof fn chain_gives_levels(network: Network, groups: Groups, steps: [Step], from: Int, to: Int) {
   require Int.min_value() <= from <= Int.max_value(), Int.min_value() <= to <= Int.max_value()
-  require is_chain(steps, from, to), sequence.network.holds_all(steps)
-  claim sequence.groups.are_together(from, to)
-  claim steps.sum(step => step.amount()) == sequence.groups.level(to) - sequence.groups.level(from)
+  require is_chain(steps, from, to), network.holds_all(steps), levels_fit(network, groups)
+  claim groups.are_together(from, to)
+  claim steps.sum(step => step.amount()) == groups.level(to) - groups.level(from)
 
   if steps.last() is some(last) {
-    chain_gives_levels(sequence, steps[..steps.size - 1], from, last.from())
+    chain_gives_levels(network, groups, steps[..steps.size - 1], from, last.from())
   }
 }
 
@@ -179,18 +180,21 @@ spec fn values_before(groups: Groups, lifts: [Lift], end: Int) -> [Int] {
     + [lifted(groups, lifts, end) - lifted(groups, lifts, end - 1)]
 }
 
-// Returns entries that agree with every report, however far the groups are lifted.
-spec fn example(sequence: Sequence, lifts: [Lift]) -> Entries {
-  spec groups = sequence.groups
-
+// Returns the entries whose running totals are the lifted levels.
+spec fn lifted_entries(groups: Groups, lifts: [Lift]) -> Entries {
   claim every boundary: Int {
     result.running_total(boundary)
       == lifted(groups, lifts, boundary) - lifted(groups, lifts, Int.min_value())
   }
 
+  Entries { values: values_before(groups, lifts, Int.max_value()) }
+}
+
+// Returns entries that agree with every report, however far the groups are lifted.
+spec fn example(sequence: Sequence, lifts: [Lift]) -> Entries {
   claim sequence.allows(result)
 
-  Entries { values: values_before(sequence.groups, lifts, Int.max_value()) }
+  lifted_entries(sequence.groups, lifts)
 }
 
 proof fn any_total_fits(sequence: Sequence, range: Range, total: Int) {
