@@ -10,7 +10,7 @@ None.
 4. A report is only refused if it contradicts the others. I'm then shown a chain of reports that gives another total, and nothing changes.
 5. A withdrawn report no longer counts for anything, and the others stay as they were.
 6. Every measurement that's suggested tells me something new, even after I've taken the others in the same list.
-7. An id is never given again, even after saving and loading, so withdrawing a report twice can't remove another one.
+7. An id is never given again, even after loading the latest saved text, so withdrawing a report twice can't remove another one.
 8. If the reports disagree and just one is wrong, it's among the suspects. Leaving out any one suspect makes all the rest agree.
 9. A revision happens whole or not at all.
 10. Saving and then loading gives back every held report exactly, under its own id, and no others.

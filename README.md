@@ -118,11 +118,11 @@ The saved text is the first five of those lines. Its layout is:
 3. `id ID: START..END = TOTAL "LABEL"` for each held report, in the order they were added. So the ids rise, and lie between 1 and N.
 4. `end (COUNT held, checksum SUM)`, with the number of reports above it, and the CRC-32 of all the lines above it, as gzip computes it. This shows that nothing has been lost or changed.
 
-Numbers are decimal Ints, and may have a sign. In a label, `\"`, `\\`, `\n`, `\r` and `\t` stand for a quotation mark, a backslash, a line feed, a carriage return and a tab. Any other control character, line separator or direction mark is written as `\u` and four hex digits, and everything else as it is.
+Numbers are decimal Ints, and may have a sign. In a label, `\"`, `\\`, `\n`, `\r` and `\t` stand for a quotation mark, a backslash, a line feed, a carriage return and a tab. Any other control character, line separator or direction mark is written as `\u` and four hex digits, and everything else as it is. A raw control character in a label may still load, unless the checksum shows that it wasn't saved so.
 
 Each line ends with a line feed. `load` also takes CR LF, a byte order mark at the start, and a text without its final line break or the LF of it. Those aren't damage, since the checksum is of the lines in UTF-8, each with a line feed, and without the mark. It takes no blank lines or extra spaces.
 
-**The checksum's limit.** It always notices a change that lies within four bytes in a row and keeps the length, such as one wrong digit. It misses any other accidental damage about once in four billion times. It doesn't notice forgery, since anyone can work out a new checksum, or that the whole text has been replaced by an older one.
+**The checksum's limit.** It always notices one wrong digit, and misses other accidental damage about once in four billion times. It doesn't notice forgery, since anyone can work out a new checksum. Nor does it notice that the whole text is an older one, which gives any later ids again.
 
 **Layout 1** is what earlier versions saved. Its heading ends in `layout 1`, and its end line is just `end (COUNT held)`. It still loads, but unguarded, so a changed digit isn't noticed if the reports still agree. Save it again to guard it.
 
@@ -153,7 +153,7 @@ A `LoadError` has the `line`, counting from 1, and the `problem`. It names the f
 | `known_totals()` | Lists the known ranges that can't be cut into two known ones. Every other known range is made of these. |
 | `known_values()` | Lists the entries that are known. |
 | `suggest_for_total(range)` | Returns the shortest single measurement that would settle the range's total, or none if that's known. It may lie outside the range. |
-| `suggest_for_values(range, limit)` | Lists as few single entries to measure as would settle every entry in the range, up to the limit. |
+| `suggest_for_values(range, limit)` | Lists as few single entries to measure as would settle every entry in the range, up to the limit. That's a size, from 0 to 2^56. |
 | `report(id)`, `reports()` | Return one report, or all of them in the order they were added. |
 | `save()` | Returns the sequence as text, and changes nothing. |
 | `Sequence.load(text)` | Makes a sequence from saved text, or fails with a `LoadError`. Where two chains are equally short, it may show another than the saved sequence did. |
@@ -161,7 +161,7 @@ A `LoadError` has the `line`, counting from 1, and the `problem`. It names the f
 The report in a suspect, or in a step of a `RevisionConflict`, is a `Citation { origin, range, total, source }`. Its origin is `:held(id)` or `:offered(place)`. A place is an index of your list, so place 0 prints as "1st offered".
 
 ## Speed
-Memory depends on the number of reports, and not on how wide their ranges are. `total` and `value` take constant time. `explain`, `withdraw` and a refusal search the reports around their range, which at worst is all of them. An `add` that joins two sets of linked reports visits all of the smaller set. `suggest_for_total` and the three lists of what's held or known look at every report's boundaries.
+Memory depends on the number of reports, and not on how wide their ranges are. Withdrawals needn't give it back, though saving and loading does. `total` and `value` take constant time. `explain`, `withdraw` and a refusal search the reports around their range, which at worst is all of them. An `add` that joins two sets of linked reports visits all of the smaller set. `suggest_for_total` and the three lists of what's held or known look at every report's boundaries.
 
 With a million daily reports, adding them all took 0.5 s, explaining their whole total 0.3 s, and withdrawing them all in a random order 2.6 s. With a million random ranges as well, the peak was 650 MB, and a withdrawal took 0.4 ms on average. test/large.stet prints such times.
 
@@ -174,9 +174,11 @@ Repeating a worst case for every report takes quadratic time. These were measure
 
 So make many corrections in one `revise`. At the larger size, each of those jobs then takes 0.02 s or less.
 
-`revise` and `suspects` work on a copy of the sequence, and take about as long as adding all the reports again, however short their lists are. With 35,040 reports, finding that every one is a suspect took 0.04 s, and the slowest shape that was tried took 0.2 s. With a million, the calls took from 0.5 to 7 s, and the peak was 1.1 GB. test/corrections.stet prints such times.
+Asking for a suggestion for every entry, one call at a time, may take quadratic time too. One call of `suggest_for_values` covers a whole range.
 
-With 35,040 reports, `save` took up to 0.04 s and `load` 0.06 s. With a million, they took up to 1.3 s and 3.5 s. test/saving.stet prints such times.
+`revise` and `suspects` work on a copy of the sequence, and take about as long as adding all the reports again, however short their lists are. With 35,040 reports, finding that every one is a suspect took 0.04 s, and the slowest shape that was tried took 0.2 s. With a million, the calls took from 0.4 to 9 s, and the peak was 1.2 GB. test/corrections.stet prints such times.
+
+With 35,040 reports, `save` took up to 0.04 s and `load` 0.06 s, checksum included. With a million, they took up to 1.3 s and 3.5 s. test/saving.stet prints such times.
 
 ## What's proved
 These hold for any ranges, and after any amount of adding, withdrawing, revising, saving and loading. Reports *agree* if some choice of whole numbers for the entries, of any sign, fits them all.
@@ -236,8 +238,8 @@ proved.stet has the laws that take several calls, such as measuring what's sugge
 - They suppose that memory doesn't run out, and that the sequence doesn't wear out or run out of ids. It wears out when a counter or a stored running total no longer fits its type, and the last id is the highest Int. That's checked as each call runs, and the call panics rather than give a wrong answer.
 - By an estimate, wearing out takes 2^61 steps of work. That it doesn't happen sooner is only tested, with up to 200,000 reports. But a text whose `ids given` is at or near the highest Int loads, and then an `add` or a `revise` that would be accepted panics if too few ids are left.
 - A loaded sequence only knows the ids that had been given when its text was saved, and gives any later ones again. So save before you rely on a new id.
-- A lost end and one replaced byte are the only damage that's proved to be noticed. The rest of the checksum's limit is a known property of CRC-32.
-- Your own code panics if it passes a negative limit, or writes a backward range as `Range { start, end }`. For a range from input, call `Range(start, end)`, which fails instead.
+- A lost end and one replaced byte are the only damage that's proved to be noticed. The odds for the rest are those of any 32-bit checksum on random damage.
+- Your own code panics if it passes a limit below 0 or above 2^56, or writes a backward range as `Range { start, end }`. For a range from input, call `Range(start, end)`, which fails instead.
 - `stet add` reports two calls of `panic`, for wearing out and for running out of ids, and one unproved guard. The guard is on a search's count of links, and the claims prove that it never fails.
 - A project that imports the package proves its claims about panics again when it's first released, which takes some 30 s. `stet prove deps` proves all the claims there, and slow/prove-deps.sh tries that.
 
