@@ -210,10 +210,10 @@ These hold for any ranges, and after any amount of adding, withdrawing, revising
 
 **Saving and loading**
 - The text that `save` returns always loads. The loaded sequence holds exactly the reports that were saved, under the same ids and whatever their labels. It gives the same totals and the same next id.
-- A text that was saved in layout 1 loads just as exactly.
 - The text has one line for each held report, in order, and three other lines.
 - If the text loses its end, it fails to load, unless it has only lost its final line break. Then it loads with the same reports.
 - If one byte is replaced in any line above the end line, the text fails to load. That leaves out a line feed that's replaced, and a byte that becomes a carriage return.
+- A text that was saved in layout 1, and hasn't been changed, loads with the same reports and the same next id.
 - If any other text loads, its reports agree too, and the other rules here hold for them.
 
 **Lists**

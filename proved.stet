@@ -135,7 +135,6 @@ pub fn load_changed_text(sequence: Sequence, changed: Str, at: Size) -> Bool {
   is_alone = every other in 0..text.size { other == at or changed[other] == text[other] }
   if not (is_above_end_line and is_replaced and is_alone) { return true }
 
-  prove changed.bytes == text.bytes.with_item_at(at, changed[at])
   proof sequence.checksum_shows_change(text, at, changed[at])
   _ = Sequence.load(changed) catch _ { return true }
   false

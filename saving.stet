@@ -35,8 +35,6 @@ fn write_saved(saved: Saved) -> Text {
   // This line shows that none of the text has been lost or changed.
   checksum = Int(crc.crc32(0, text))
   proof lines_join_up(text)
-  proof number_is_plain(saved.reports.size)
-  proof number_is_plain(checksum)
   add_line(edit text, "end ({saved.reports.size} held, checksum {checksum})")
   text
 }
@@ -170,8 +168,6 @@ fn checksum_of(lines: [Str]) -> u32 {
   for at, line in lines {
     invariant checksum == crc.crc32_of(0, joined(written[..at]))
 
-    proof crc.crc32_of_concatenation(0, joined(written[..at]), line)
-    proof crc.crc32_of_concatenation(0, joined(written[..at]) + line.bytes, "\n")
     checksum = crc.crc32(crc.crc32(checksum, line), "\n")
   }
 

@@ -116,7 +116,6 @@ fn Sequence.faulty_loop(self, offered: [Offer]) -> List<CitedStep>? {
   }
 
   proof draft_agrees(draft)
-  proof revised_allows(self, draft.network, [], offered, @draft_base(offered.size))
   none
 }
 
@@ -150,7 +149,6 @@ fn sequence_off_loop(all: [Citation], steps: [CitedStep]) -> Sequence? {
 
   empty = Sequence()
   Draft { network, groups } = empty.draft([], offers) catch _ { return none }
-  proof revised_allows(empty, network, [], offers, 0)
   Sequence { network, groups, last_id: offers.size }
 }
 

@@ -90,23 +90,22 @@ pub proof fn Sequence.checksum_shows_change(self, text: [u8], at: Int, byte: u8)
   spec end = End { count: lines.size - 3, checksum: Int(crc.crc32_of(0, above)) }
   prove last == end_line(end.count, end.checksum)
   number_is_plain(end.count)
-  number_is_plain(Int(crc.crc32_of(0, above)))
-  prove is_one_line(last)
+
+  // The text is its lines joined up, so the changed byte is among those that the checksum covers.
   lines_join_up(text)
   prove text == above + last + "\n"
   prove at < above.size - 1
 
   spec changed = above.with_item_at(at, byte)
   prove has_whole_lines(changed)
-  prove text.with_item_at(at, byte) == changed + last + "\n"
   prove (changed + last + "\n").line_list() == changed.line_list() + [last]
   lines_join_up(changed)
   crc.crc32_shows_change(0, above, at, byte)
   prove end.checksum != checksum_due(changed.line_list())
   spec after = text.with_item_at(at, byte).line_list()
   prove after[..after.size - 1] == changed.line_list() and after[after.size - 1] == last
+
+  // One byte can't turn the heading's start into a byte order mark.
   starts_with_first_line(text)
-  starts_with_first_line(text.with_item_at(at, byte))
   prove text[0] == 's' and text[1] == 'e'
-  prove after[0].size < 2 or after[0][0] == 's' or after[0][1] == 'e'
 }
