@@ -1,7 +1,7 @@
 // A text is called cut short when it has lost its end, and not otherwise.
 import sim
 import totals { LoadError, Range, Sequence }
-import ./corrections { the_three, unguarded_three }
+import ./helpers { the_three, three_in_layout_1 }
 
 // Returns a text's failure, or what it loads as.
 fn outcome(text: Str) -> Text {
@@ -9,18 +9,18 @@ fn outcome(text: Str) -> Text {
 }
 
 test "text in place of the final line break fails as it does before one" {
-  text = each(unguarded_three, the_three("week").save()).trim_end() + each(" ", " checked")
+  text = each(three_in_layout_1, the_three().save()).trim_end() + each(" ", " checked")
   expect Sequence.load(text) fails LoadError { line: 6, problem: :bad_report }
   expect outcome(text) == outcome(text + "\n")
 }
 
 test "a text with CR LF loads without its last LF" {
-  text = each(unguarded_three, the_three("week").save()).replace("\n", "\r\n").trim_suffix("\n")
-  expect outcome(text) == the_three("week").save()
+  text = each(three_in_layout_1, the_three().save()).replace("\n", "\r\n").trim_suffix("\n")
+  expect outcome(text) == the_three().save()
 }
 
 test "once the end line is all there, the final line break makes no difference" (noise: Text) {
-  saved = each(unguarded_three, the_three().save(), Sequence().save())
+  saved = each(three_in_layout_1, the_three().save(), Sequence().save())
   var lines = saved.lines().map(line => "{line}")
   end = lines.pop() else panic("there's no end line")
 
@@ -61,16 +61,16 @@ fn check_every_start(text: Str) {
 }
 
 test "any start of the three's text is cut short, unless it lacks just the final line break" {
-  saved = each(unguarded_three, the_three("week").save())
+  saved = each(three_in_layout_1, the_three().save())
   check_every_start(each("", "\u{feff}") + saved.replace("\n", each("\n", "\r\n")))
 }
 
 test "any start of a text that loads is cut short or has lost nothing" (label: Text) {
   var days = the_three(label)
-  _ = days.add(Range(-9, -2), -5, sim.one_of([unguarded_three, days.save(), "Zähler (電気)"]))
+  _ = days.add(Range(-9, -2), -5, sim.one_of([three_in_layout_1, days.save(), "Zähler (電気)"]))
 
   // Only layout 1 has room for spellings that `save` doesn't use.
-  respelled = unguarded_three
+  respelled = three_in_layout_1
     .replace(" 3", sim.one_of([" +3", " 003"]))
     .replace("(3", sim.one_of(["(3", "(+3"]))
     .replace("week", sim.one_of(["a\rb\t)\r", `\u00E4`, "end (0 held)"]))

@@ -1,10 +1,10 @@
 // Saved text that's been damaged mustn't load as something that nobody saved.
 import sim
 import totals { LoadError, Range, Sequence }
-import ./corrections { id, offer, the_three, unguarded_three }
+import ./helpers { id, next_id, offer, the_three, three_in_layout_1 }
 
-fn is_the_same(take a: Sequence, take b: Sequence) -> Bool {
-  a.reports() == b.reports() and a.add(Range(0, 0), 0, "") == b.add(Range(0, 0), 0, "")
+fn is_the_same(a: Sequence, b: Sequence) -> Bool {
+  a.reports() == b.reports() and next_id(a) == next_id(b)
 }
 
 // What's left if one text is written over another, and that stops after some bytes.
@@ -13,12 +13,12 @@ fn overwritten(under: Str, over: Str, size: Size) -> Text {
 }
 
 test "a text that's partly written over an older one fails to load, or is one of the two" {
-  before = the_three("week")
+  before = the_three()
   var after = copy before
   _ = after.revise([id(3)], [offer(5, 7, 25, "note")])
   expect after.total(Range(0, 14)) == 140
 
-  (first, second) = (each(before.save(), unguarded_three), after.save())
+  (first, second) = (each(before.save(), three_in_layout_1), after.save())
   for place in 0..=max(first.size, second.size) {
     loaded = Sequence.load(overwritten(first, second, place)) catch _ { continue }
     expect is_the_same(loaded, before) or is_the_same(loaded, after)
@@ -35,7 +35,7 @@ test "a changed number, label, id or count of ids fails to load as changed" {
     ("layout 2", "layout 1"),
     ("checksum ", "checksum 1"),
   )
-  days = each(the_three("week"), Sequence.load(unguarded_three))
+  days = each(the_three(), Sequence.load(three_in_layout_1))
   expect Sequence.load(days.save().replace(was, now)) fails LoadError { line: 6, problem: :changed }
 }
 
@@ -49,24 +49,24 @@ test "a changed id fails to load as changed" {
 }
 
 test "a new text with the end line of layout 1 says that it was changed" {
-  expect Sequence.load(unguarded_three.replace("layout 1", "layout 2")) fails LoadError(error)
+  expect Sequence.load(three_in_layout_1.replace("layout 1", "layout 2")) fails LoadError(error)
     and "{error}"
       == "line 6: the text has been changed since it was saved, as its checksum doesn't match"
 }
 
 test "a lost character or a wrong digit anywhere fails to load, or does no harm" {
-  text = the_three("week").save()
+  text = the_three().save()
   for at, c in text.bytes {
     for patch in if c.is_digit() { "0 1 2 3 4 5 6 7 8 9 ".split(' ').list() } else { [""] } {
       loaded = Sequence.load(text[..at] + patch + text[at + 1..]) catch _ { continue }
-      expect is_the_same(loaded, the_three("week"))
+      expect is_the_same(loaded, the_three())
     }
   }
 }
 
 test "a text in layout 1 still loads, unguarded" {
-  expect is_the_same(Sequence.load(unguarded_three), the_three("week"))
-  expect Sequence.load(unguarded_three.replace("= 70", "= 7")).total(Range(0, 14)) == 50
+  expect is_the_same(Sequence.load(three_in_layout_1), the_three())
+  expect Sequence.load(three_in_layout_1.replace("= 70", "= 7")).total(Range(0, 14)) == 50
 }
 
 // Adds a few reports, and may withdraw one. Small numbers make texts of much the same shape.

@@ -1,7 +1,7 @@
 // A call that gives no id has to work even when none is left.
 import sim
 import totals { Offer, RevisionConflict, Sequence }
-import ./corrections { id, offer }
+import ./helpers { id, offer }
 
 // Holds only id 1, 0..7 = 70.
 fn with_ids_given(count: Int) -> Sequence {

@@ -5,6 +5,7 @@ import totals {
   ReportId, RevisionConflict, Sequence, Step, Suspect,
 }
 import ./equations { Equation, entry_count, solve }
+import ./helpers { next_id }
 
 // The model numbers its boundaries from 0, and a layout says which Int each position stands for.
 // Where two neighbors aren't consecutive, the model's entry is the total of all that's between
@@ -300,8 +301,6 @@ fn Trial.revise(edit self, withdrawn: [ReportId], added: [Offer]) {
   @held = twin.held
   @withdrawn = twin.withdrawn
 }
-
-fn next_id(take sequence: Sequence) -> ReportId { sequence.add(Range(0, 0), 0, "") }
 
 // The trial holds what would have stayed, and the new reports before the refused one.
 fn Trial.check_revision_chain(self, conflict: RevisionConflict, new_ids: [ReportId]) {

@@ -1,7 +1,5 @@
 import totals { NotHeld, Range, RevisionConflict, Sequence }
-import ./corrections { id, offer, the_three }
-
-fn held_numbers(days: Sequence) -> List<Int> { days.reports().map(report => report.id.number) }
+import ./helpers { held_numbers, id, offer, the_three }
 
 test "a revision withdraws and then adds, and an id that's listed twice counts once" {
   var days = the_three()

@@ -1,26 +1,6 @@
 import sim
 import totals { Conflict, LoadError, Offer, Range, Report, Sequence, Sign, Step }
-import ./corrections { id, offer, the_three }
-
-const three_saved = """
-  sequence known by totals, layout 2
-  ids given: 3
-  id 1: 0..7 = 70 "first week"
-  id 2: 5..14 = 95 "landlord"
-  id 3: 5..7 = 52 "note"
-  end (3 held, checksum 1238500032)
-
-  """
-
-const three_in_layout_1 = """
-  sequence known by totals, layout 1
-  ids given: 3
-  id 1: 0..7 = 70 "first week"
-  id 2: 5..14 = 95 "landlord"
-  id 3: 5..7 = 52 "note"
-  end (3 held)
-
-  """
+import ./helpers { held_numbers, id, offer, the_three, three_in_layout_1, three_saved }
 
 const awkward_labels: List<Text> = ["", " a ", "a\nb\rc\td", "a\"b\\", "Zähler 電気", three_saved]
 
@@ -52,8 +32,6 @@ test "labels don't change the number of lines" {
 }
 
 fn reloaded(days: Sequence) -> Sequence { Sequence.load(days.save()) }
-
-fn held_numbers(days: Sequence) -> List<Int> { days.reports().map(report => report.id.number) }
 
 fn chain(steps: [Step]) -> List<(Sign, Int)> {
   steps.map(step => (step.sign, step.report.id.number))

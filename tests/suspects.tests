@@ -1,5 +1,5 @@
 import totals { Diagnosis, Origin, Range, Sequence }
-import ./corrections { id, offer, the_three }
+import ./helpers { id, offer, the_three }
 
 // Returns each suspect, and what it should have read.
 fn found(diagnosis: Diagnosis) -> List<(Origin, i128)> {
