@@ -1,7 +1,7 @@
 // A text is called cut short when it has lost its end, and not otherwise.
 import sim
-import totals { LoadError, Range, Sequence }
-import ./helpers { the_three, three_in_layout_1 }
+import totals { LoadError, Offer, Range, Sequence }
+import ./helpers { awkward_labels, labeled, the_three, three_in_layout_1, three_saved }
 
 // Returns a text's failure, or what it loads as.
 fn outcome(text: Str) -> Text {
@@ -9,18 +9,18 @@ fn outcome(text: Str) -> Text {
 }
 
 test "text in place of the final line break fails as it does before one" {
-  text = each(three_in_layout_1, the_three().save()).trim_end() + each(" ", " checked")
+  text = each(three_in_layout_1, three_saved).trim_end() + each(" ", " checked")
   expect Sequence.load(text) fails LoadError { line: 6, problem: :bad_report }
   expect outcome(text) == outcome(text + "\n")
 }
 
 test "a text with CR LF loads without its last LF" {
-  text = each(three_in_layout_1, the_three().save()).replace("\n", "\r\n").trim_suffix("\n")
-  expect outcome(text) == the_three().save()
+  text = each(three_in_layout_1, three_saved).replace("\n", "\r\n").trim_suffix("\n")
+  expect outcome(text) == three_saved
 }
 
 test "once the end line is all there, the final line break makes no difference" (noise: Text) {
-  saved = each(three_in_layout_1, the_three().save(), Sequence().save())
+  saved = each(three_in_layout_1, three_saved, Sequence().save())
   var lines = saved.lines().map(line => "{line}")
   end = lines.pop() else panic("there's no end line")
 
@@ -35,6 +35,8 @@ test "once the end line is all there, the final line break makes no difference" 
   for ending in ["", "\r", "\r\n"] { expect outcome(text + ending) == outcome(text + "\n") }
   expect not outcome(text).ends_with("the text stops before its end line is complete")
 }
+
+expect Sequence.load("") fails LoadError { line: 1, problem: :cut_short }
 
 test "a cut heading is cut short, with or without a byte order mark" {
   cut = each("sequence known", "sequence known by totals, layout 1\r", "")
@@ -60,8 +62,13 @@ fn check_every_start(text: Str) {
   }
 }
 
+test "a text that's cut short fails on the line where it stops" {
+  awkward = labeled(awkward_labels + awkward_labels)
+  check_every_start(each(Sequence().save(), awkward.save()))
+}
+
 test "any start of the three's text is cut short, unless it lacks just the final line break" {
-  saved = each(three_in_layout_1, the_three().save())
+  saved = each(three_in_layout_1, three_saved)
   check_every_start(each("", "\u{feff}") + saved.replace("\n", each("\n", "\r\n")))
 }
 
@@ -81,4 +88,14 @@ test "any start of a text that loads is cut short or has lost nothing" (label: T
   }
 
   check_every_start(text)
+}
+
+test "any reports come back, and no start of their text loads" (offers: [Offer; 3]) {
+  var days = Sequence()
+  for offer in offers {
+    _ = days.add(offer.range, offer.total, offer.source) catch _ { continue }
+  }
+
+  expect Sequence.load(days.save()).reports() == days.reports()
+  check_every_start(days.save())
 }

@@ -1,7 +1,7 @@
 // Saved text that's been damaged mustn't load as something that nobody saved.
 import sim
 import totals { LoadError, Range, Sequence }
-import ./helpers { id, next_id, offer, the_three, three_in_layout_1 }
+import ./helpers { id, next_id, offer, reloaded, the_three, three_in_layout_1, three_saved }
 
 fn is_the_same(a: Sequence, b: Sequence) -> Bool {
   a.reports() == b.reports() and next_id(a) == next_id(b)
@@ -67,6 +67,21 @@ test "a lost character or a wrong digit anywhere fails to load, or does no harm"
 test "a text in layout 1 still loads, unguarded" {
   expect is_the_same(Sequence.load(three_in_layout_1), the_three())
   expect Sequence.load(three_in_layout_1.replace("= 70", "= 7")).total(Range(0, 14)) == 50
+}
+
+test "a damaged text is refused at or after the damage, or still has all its reports" (
+  noise: Text,
+) {
+  saved = each(three_saved, three_in_layout_1)
+  start = Sim.below(saved.size)
+  end = min(start + Sim.below(4), saved.size)
+  text = saved[..start] + sim.one_of([noise, "", "1", "-", "\n", "\""]) + saved[end..]
+  days = Sequence.load(text) catch error {
+    expect saved[..start].count("\n") < error.line <= text.count("\n") + 1
+    return
+  }
+
+  expect days.reports().size == 3 and reloaded(days).reports() == days.reports()
 }
 
 // Adds a few reports, and may withdraw one. Small numbers make texts of much the same shape.

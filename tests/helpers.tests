@@ -43,3 +43,20 @@ pub fn held_numbers(days: Sequence) -> List<Int> { days.reports().map(report => 
 // No call returns the next id, so this learns it by adding a report to a copy. A total of 0 for an
 // empty range is never refused.
 pub fn next_id(take days: Sequence) -> ReportId { days.add(Range(0, 0), 0, "") }
+
+pub fn reloaded(days: Sequence) -> Sequence { Sequence.load(days.save()) }
+
+pub const awkward_labels: List<Text> = [
+  "",
+  " a ",
+  "a\nb\rc\td",
+  "a\"b\\",
+  "Zähler 電気",
+  three_saved,
+]
+
+pub fn labeled(labels: [Text]) -> Sequence {
+  var days = Sequence()
+  for label in labels { _ = days.add(Range(0, 1), 1, label) }
+  days
+}

@@ -1,7 +1,7 @@
 // A call that gives no id has to work even when none is left.
 import sim
-import totals { Offer, RevisionConflict, Sequence }
-import ./helpers { id, offer }
+import totals { Offer, Range, RevisionConflict, Sequence }
+import ./helpers { id, offer, reloaded, three_in_layout_1 }
 
 // Holds only id 1, 0..7 = 70.
 fn with_ids_given(count: Int) -> Sequence {
@@ -11,6 +11,12 @@ fn with_ids_given(count: Int) -> Sequence {
     id 1: 0..7 = 70 "week"
     end (1 held)
     """)
+}
+
+test "the highest id is saved and loaded like any other" {
+  var days = Sequence.load(three_in_layout_1.replace("given: 3", "given: {Int.max_value() - 1}"))
+  expect days.add(Range(14, 15), 9, "last") == id(Int.max_value())
+  expect reloaded(days).reports() == days.reports()
 }
 
 test "the suspects are found when no id is left" {
