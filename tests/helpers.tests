@@ -1,6 +1,10 @@
 // The samples and helpers that the tests in this folder share.
 import totals { Offer, Range, ReportId, Sequence }
 
+// A test without parameters runs only once. So one that draws all its input from `Sim` takes an
+// unused parameter of this type, to be run many times with different draws.
+pub type RandomRuns = u8
+
 pub fn offer(start: Int, end: Int, total: Int, source: Str = "offer") -> Offer {
   Offer { range: Range { start, end }, total, source }
 }

@@ -1,7 +1,7 @@
 // A call that gives no id has to work even when none is left.
 import sim
 import totals { Offer, Range, RevisionConflict, Sequence }
-import ./helpers { id, offer, reloaded, three_in_layout_1 }
+import ./helpers { RandomRuns, id, offer, reloaded, three_in_layout_1 }
 
 // Holds only id 1, 0..7 = 70.
 fn with_ids_given(count: Int) -> Sequence {
@@ -54,7 +54,7 @@ fn reloaded_with(days: Sequence, ids_given: Int) -> Sequence {
   Sequence.load(above + reports.map(line => "{line}\n").join("") + "end ({reports.size} held)")
 }
 
-test "the number of ids left changes no answer, until a call has to give one" (_seed: u8) {
+test "the number of ids left changes no answer, until a call has to give one" (_: RandomRuns) {
   var days = with_ids_given(sim.one_of([1, Int.max_value() - 20]))
   for offer in draw_offers(8) {
     _ = days.add(offer.range, offer.total, "") catch _ { continue }

@@ -5,7 +5,7 @@ import totals {
   ReportId, RevisionConflict, Sequence, Step, Suspect,
 }
 import ./equations { Equation, entry_count, solve }
-import ./helpers { next_id }
+import ./helpers { RandomRuns, next_id }
 
 // The model numbers its boundaries from 0, and a layout says which Int each position stands for.
 // Where two neighbors aren't consecutive, the model's entry is the total of all that's between
@@ -320,7 +320,7 @@ fn Trial.check_revision_chain(self, conflict: RevisionConflict, new_ids: [Report
   expect steps.size == @sequence.explain(range)?.steps.size
 }
 
-test "a revision is like single calls, or else changes nothing" (_seed: u8) {
+test "a revision is like single calls, or else changes nothing" (_: RandomRuns) {
   var trial = Trial { layout: sim.one_of(layouts) }
   for _ in 0..4 {
     for offer in trial.draw_offers(4) { trial.add(offer.range, offer.total) }
@@ -368,7 +368,7 @@ fn Trial.diagnosis(self, offered: [Offer]) -> Diagnosis {
   if suspects.is_empty() { :no_single_mistake } else { :suspects(suspects) }
 }
 
-test "the suspects are those found by leaving out each report in turn" (_seed: u8) {
+test "the suspects are those found by leaving out each report in turn" (_: RandomRuns) {
   var trial = Trial { layout: sim.one_of(layouts) }
   for _ in 0..3 {
     for offer in trial.draw_offers(5) { trial.add(offer.range, offer.total) }
@@ -379,7 +379,7 @@ test "the suspects are those found by leaving out each report in turn" (_seed: u
 }
 
 test "if just one report is wrong, it's a suspect, and correcting it settles the matter" (
-  _seed: u8,
+  _: RandomRuns,
 ) {
   var trial = Trial { layout: sim.one_of(layouts) }
   var offers = List.filled_by(1 + Sim.below(12), _ => trial.draw_true_offer())
@@ -415,7 +415,7 @@ test "if just one report is wrong, it's a suspect, and correcting it settles the
   }
 }
 
-test "a loaded sequence answers as the one that was saved, and goes on like it" (_seed: u8) {
+test "a loaded sequence answers as the one that was saved, and goes on like it" (_: RandomRuns) {
   var trial = Trial { layout: sim.one_of(layouts) }
   for _ in 0..3 {
     for offer in trial.draw_offers(6) { trial.add(offer.range, offer.total) }
