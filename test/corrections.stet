@@ -2,28 +2,7 @@
 // times. An argument gives the number of reports.
 import random
 import totals { Diagnosis, Offer, Range, ReportId, RevisionConflict, Sequence }
-
-// A year of quarter hours.
-const default_count = 35_040
-
-// A call should take under a second at that size. This leaves room for a development build on a
-// busy machine, and is still far less than the 26 s or more that quadratic work takes.
-const time_limit = 5s
-
-fn check(holds: Bool, what: Str) {
-  if not holds { panic("wrong {what}") }
-}
-
-fn timed<T>(name: Str, count: Int, work: fn() -> T) -> T {
-  start = Clock.monotonic()
-  answer = work()
-  time = Clock.monotonic() - start
-  Console.print("{name}: {time.ms()} ms")
-  if count == default_count and time > time_limit { panic("too slow: {name}") }
-  answer
-}
-
-fn between(a: Int, b: Int) -> Range { Range { start: min(a, b), end: max(a, b) } }
+import ./harness { between, check, count_argument, quarter_hours, timed }
 
 // A report of a sequence whose entries all have this value.
 fn reading(range: Range, value: Int) -> Offer {
@@ -109,11 +88,7 @@ fn one_mistake(shape: Str, count: Size, take ranges: List<Range>) {
 }
 
 fn main() {
-  count = match Env.args() {
-    [number] => number.to_int() else panic("the argument has to be a number of reports")
-    else => default_count
-  }
-
+  count = count_argument("reports", quarter_hours)
   single_entries(count)
   two_series(count)
 

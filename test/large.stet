@@ -2,6 +2,7 @@
 // times. An argument gives the number of days.
 import random
 import totals { Range, ReportId, Sequence }
+import ./harness { between, check, count_argument, print_time }
 
 const default_day_count = 100_000
 
@@ -10,50 +11,38 @@ fn running_total(boundary: Int) -> Int { boundary * 7919 % 10_007 }
 
 fn true_total(range: Range) -> Int { running_total(range.end) - running_total(range.start) }
 
-fn check(holds: Bool, what: Str) {
-  if not holds { panic("wrong {what}") }
-}
-
-fn timed(name: Str, work: fn()) {
-  start = Clock.monotonic()
-  work()
-  Console.print("  {name}: {(Clock.monotonic() - start).ms()} ms")
-}
-
-fn range_between(a: Int, b: Int) -> Range { Range { start: min(a, b), end: max(a, b) } }
-
 // Between them, the ranges have to determine every day.
 fn run(shape: Str, day_count: Size, ranges: [Range]) {
   Console.print("{ranges.size} {shape}")
   var days = Sequence(), ids = List<ReportId>()
   all = Range { start: 0, end: day_count }
 
-  timed("add each", () => {
+  print_time("add each", () => {
     for range in ranges {
       ids.push(days.add(range, true_total(range), "meter") catch e { panic("{e}") })
     }
   })
 
-  timed("read each value", () => {
+  print_time("read each value", () => {
     for day in 0..day_count {
-      check(days.value(day) == true_total(range_between(day, day + 1)), "value")
+      check(days.value(day) == true_total(between(day, day + 1)), "value")
     }
   })
 
-  timed("explain and contradict the whole", () => {
+  print_time("explain and contradict the whole", () => {
     check(days.explain(all)?.total == true_total(all), "explanation")
     _ = days.add(all, true_total(all) + 1, "typo") catch _ { return }
     panic("a contradiction was accepted")
   })
 
-  timed("list and suggest", () => {
+  print_time("list and suggest", () => {
     check(days.reports().size == ranges.size, "reports")
     check(days.known_totals().size == day_count and days.known_values().size == day_count, "list")
-    check(days.suggest_for_values(range_between(-2, day_count), 9).size == 2, "suggestions")
-    check(days.suggest_for_total(range_between(-2, day_count)) == range_between(-2, 0), "gap")
+    check(days.suggest_for_values(between(-2, day_count), 9).size == 2, "suggestions")
+    check(days.suggest_for_total(between(-2, day_count)) == between(-2, 0), "gap")
   })
 
-  timed("withdraw each, in a random order", () => {
+  print_time("withdraw each, in a random order", () => {
     var rng = random.new(2)
     rng.shuffle(edit ids)
     for id in ids { check(days.withdraw(id) is not none, "withdrawal") }
@@ -63,23 +52,19 @@ fn run(shape: Str, day_count: Size, ranges: [Range]) {
 }
 
 fn main() {
-  day_count = match Env.args() {
-    [count] => count.to_int() else panic("the argument has to be a number of days")
-    else => default_day_count
-  }
-
+  day_count = count_argument("days", default_day_count)
   var rng = random.new(1)
-  daily = List.filled_by(day_count, day => range_between(day, day + 1))
+  daily = List.filled_by(day_count, day => between(day, day + 1))
   run("days in order", day_count, daily)
   run("days in reverse", day_count, daily.reversed())
-  run("meter readings", day_count, List.filled_by(day_count, day => range_between(0, day + 1)))
+  run("meter readings", day_count, List.filled_by(day_count, day => between(0, day + 1)))
 
-  var mixed = daily + List.filled_by(day_count - 7, day => range_between(day, day + 7))
+  var mixed = daily + List.filled_by(day_count - 7, day => between(day, day + 7))
   rng.shuffle(edit mixed)
   run("days and weeks, shuffled", day_count, mixed)
 
-  var scattered = daily
-    + List.filled_by(day_count, _ => range_between(rng.below(day_count), rng.below(day_count)))
+  var scattered =
+    daily + List.filled_by(day_count, _ => between(rng.below(day_count), rng.below(day_count)))
   rng.shuffle(edit scattered)
   run("days and random ranges, shuffled", day_count, scattered)
 }

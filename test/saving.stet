@@ -2,28 +2,7 @@
 // gives the number of reports.
 import random
 import totals { LoadError, Range, ReportId, Sequence }
-
-// A year of quarter hours.
-const default_count = 35_040
-
-// A call should take under a second at that size. This leaves room for a development build on a
-// busy machine.
-const time_limit = 5s
-
-fn check(holds: Bool, what: Str) {
-  if not holds { panic("wrong {what}") }
-}
-
-fn timed<T>(name: Str, count: Int, work: fn() -> T) -> T {
-  start = Clock.monotonic()
-  answer = work()
-  time = Clock.monotonic() - start
-  Console.print("{name}: {time.ms()} ms")
-  if count == default_count and time > time_limit { panic("too slow: {name}") }
-  answer
-}
-
-fn between(a: Int, b: Int) -> Range { Range { start: min(a, b), end: max(a, b) } }
+import ./harness { between, check, count_argument, quarter_hours, timed }
 
 // Reports a sequence whose entries are all 10, and returns it once it's been saved and loaded.
 fn reloaded(shape: Str, ranges: [Range], label: Str = "meter") -> Sequence {
@@ -60,11 +39,7 @@ fn change_middle_total(entries: [Range]) {
 }
 
 fn main() {
-  count = match Env.args() {
-    [number] => number.to_int() else panic("the argument has to be a number of reports")
-    else => default_count
-  }
-
+  count = count_argument("reports", quarter_hours)
   entries = List.filled_by(count, at => between(at, at + 1))
   change_middle_total(entries)
   days = reloaded("even entries, then odd", entries.sorted_by(range => range.start % 2))
