@@ -48,6 +48,33 @@ test "a first line that no heading starts with is a bad heading" {
   expect Sequence.load(text) fails LoadError { line: 1, problem: :bad_heading }
 }
 
+test "junk is cut short, unless it has a line break or a closing parenthesis" {
+  above = "sequence known by totals, layout 2\nids given: 0\n"
+  expect Sequence.load(above + "hello") fails LoadError { line: 3, problem: :cut_short }
+  expect Sequence.load(above + each("hello\n", "hello)")) fails LoadError {
+    line: 3,
+    problem: :bad_report,
+  }
+}
+
+test "a closing parenthesis in an unfinished label isn't taken for the end line's" {
+  text = "sequence known by totals, layout 2\nids given: 1\n" + `id 1: 0..7 = 70 "a (b)`
+  expect Sequence.load(text) fails LoadError { line: 3, problem: :cut_short }
+}
+
+test "a last line without its line break keeps a problem that no cut could cause" {
+  above = "sequence known by totals, layout 1\nids given: 1\n"
+  text = above + each(
+    `id 1: 7..0 = 70 "a"`,
+    `id 0: 0..7 = 70 "a"`,
+    `id 2: 0..7 = 70 "a"`,
+    "end (1 held)",
+    "end (0 held)\nid",
+  )
+
+  expect outcome(text + each("", "\r")) == outcome(text + "\n")
+}
+
 // Cuts a text that loads after each of its characters.
 fn check_every_start(text: Str) {
   whole = Sequence.load(text).save()

@@ -1,4 +1,5 @@
 import totals { Conflict, Explanation, Range, Sequence }
+import ./helpers { with_tied_chains }
 
 // Writes a chain as its sources, as in "+week -weekend".
 fn sources(explanation: Explanation) -> Text {
@@ -159,4 +160,27 @@ test "the largest totals don't wear a sequence out" {
 
   expect days.total(Range(0, 1000)) == 1000 * i128(high)
   expect days.explain(Range(0, 1000))?.total == 1000 * i128(high)
+}
+
+test "of two equally short chains, the same one is always shown" {
+  days = with_tied_chains()
+  expect days.explain(Range(0, 3)) is some(whole)
+    and whole.total == 10
+    and sources(whole) == "+a +b"
+  expect days.explain(Range(1, 2)) is some(middle)
+    and middle.total == 3
+    and sources(middle) == "-a +c"
+}
+
+test "a suggestion may lie outside the range, and a limit may be any size" {
+  var days = Sequence()
+  _ = days.add(Range(0, 20), 200, "a")
+  _ = days.add(Range(10, 21), 110, "b")
+  expect days.suggest_for_total(Range(0, 10)) == Range(20, 21)
+
+  _ = days.add(Range(20, 21), 7, "c")
+  expect days.total(Range(0, 10)) == 97
+  expect days.suggest_for_values(Range(0, 3), limit: 0).is_empty()
+  expect days.suggest_for_values(Range(0, 3), limit: 1 << 56)
+    == [Range(0, 1), Range(1, 2), Range(2, 3)]
 }

@@ -42,6 +42,16 @@ pub const three_in_layout_1 = """
 
   """
 
+// Two chains of two reports give 0..3 = 10, and two give 1..2 = 3.
+pub fn with_tied_chains() -> Sequence {
+  var days = Sequence()
+  _ = days.add(Range(0, 1), 4, "a")
+  _ = days.add(Range(1, 3), 6, "b")
+  _ = days.add(Range(0, 2), 7, "c")
+  _ = days.add(Range(2, 3), 3, "d")
+  days
+}
+
 pub fn held_numbers(days: Sequence) -> List<Int> { days.reports().map(report => report.id.number) }
 
 // No call returns the next id, so this learns it by adding a report to a copy. A total of 0 for an

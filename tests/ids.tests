@@ -1,6 +1,6 @@
 // A call that gives no id has to work even when none is left.
 import sim
-import totals { Offer, Range, RevisionConflict, Sequence }
+import totals { Conflict, Offer, Range, RevisionConflict, Sequence }
 import ./helpers { RandomRuns, id, offer, reloaded, three_in_layout_1 }
 
 // Holds only id 1, 0..7 = 70.
@@ -36,6 +36,32 @@ test "a revision is refused when no id is left, as it is otherwise" {
     implied_total: 113,
     ..,
   }
+}
+
+test "a report with the highest id is cited in a refusal, and can be withdrawn" {
+  highest = id(Int.max_value())
+  var days = Sequence.load("""
+    sequence known by totals, layout 1
+    ids given: 9223372036854775807
+    id 9223372036854775807: 0..7 = 70 "week"
+    end (1 held)
+
+    """)
+
+  added = [offer(7, 14, 43, "photo"), offer(0, 14, 140, "bill")]
+  expect days.revise([], added) fails RevisionConflict { place: 1, implied_total: 113, steps, .. }
+    and steps.map(step => (step.sign, step.report.origin))
+      == [(:plus, :held(highest)), (:plus, :offered(0))]
+
+  expect days.revise([highest], []).is_empty()
+  expect days.save().lines()[1..]
+    == ["ids given: 9223372036854775807", "end (0 held, checksum 2779012731)"]
+}
+
+test "a report is refused when no id is left, as it is otherwise" {
+  var days = with_ids_given(Int.max_value())
+  expect days.add(Range(0, 7), 71, "typo") fails Conflict { refused_total: 71, implied, .. }
+    and implied.total == 70
 }
 
 // Most of these agree, and they often meet.

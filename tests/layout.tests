@@ -1,6 +1,6 @@
 // Which texts `load` takes, and the line and problem that it names in one that it doesn't.
 import totals { LoadError, Sequence }
-import ./helpers { three_in_layout_1, three_saved }
+import ./helpers { id, three_in_layout_1, three_saved }
 
 test "a text still loads once an editor has changed its line breaks or added a byte order mark" {
   saved = each(three_saved, three_in_layout_1)
@@ -83,4 +83,35 @@ test "reports that contradict each other don't load" {
 
   expect failure_with(3, `id 1: 4..4 = 1 "empty"`)
     == "line 3: empty reports 4..4 = 1, but it's already known that 4..4 = 0"
+}
+
+test "a line outside the layout is named before a conflict, and that before the checksum" {
+  text = """
+    sequence known by totals, layout 2
+    ids given: 3
+    id 1: 0..7 = 70 "week"
+    id 2: 0..7 = 71 "typo"
+    id 3: 5..7 = 52 note
+    end (3 held, checksum 0)
+
+    """
+
+  expect Sequence.load(text) fails LoadError { line: 5, problem: :bad_label }
+  quoted = text.replace("note", `"note"`)
+  expect Sequence.load(quoted) fails LoadError { line: 4, problem: :conflict(conflict) }
+    and conflict.implied.steps.map(step => step.report.id) == [id(1)]
+  expect Sequence.load(quoted.replace("71", "70")) fails LoadError { line: 6, problem: :changed }
+}
+
+test "a checksum may have a sign and leading zeros, which saving doesn't keep" {
+  text = "sequence known by totals, layout 2\nids given: 0\nend (0 held, checksum 2288088404)\n"
+  expect Sequence().save() == text
+  expect Sequence.load(text.replace("2288088404", "+02288088404")).save() == text
+}
+
+test "a label may be spelled in other ways, which saving doesn't keep" {
+  label = `"Z\u00E4hler` + "\t" + `\u000a\u001B"`
+  text = "sequence known by totals, layout 1\nids given: 1\nid 1: 0..1 = 5 {label}\nend (1 held)\n"
+  expect Sequence.load(text).save().lines()[2..]
+    == [`id 1: 0..1 = 5 "Zähler\t\n\u001b"`, "end (1 held, checksum 2103531671)"]
 }

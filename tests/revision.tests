@@ -1,5 +1,5 @@
 import totals { NotHeld, Range, RevisionConflict, Sequence }
-import ./helpers { held_numbers, id, offer, the_three }
+import ./helpers { held_numbers, id, offer, the_three, with_tied_chains }
 
 test "a revision withdraws and then adds, and an id that's listed twice counts once" {
   var days = the_three()
@@ -60,4 +60,18 @@ test "a failed revision prints what was refused, and a line for each step" {
   ]
 
   expect "{NotHeld { id: id(9) }}" == "no report with id 9 is held"
+}
+
+test "of two equally short chains, a refusal shows the one that `explain` would" {
+  var days = with_tied_chains()
+  expect days.revise([], [offer(0, 3, 11, "bill")]) fails RevisionConflict { steps, .. }
+    and steps.map(step => (step.sign, step.report.origin))
+      == [(:plus, :held(id(1))), (:plus, :held(id(2)))]
+}
+
+test "a total for an empty range is refused with no steps, and prints as one line" {
+  var days = with_tied_chains()
+  expect days.revise([], [offer(4, 4, 1, "blank")]) fails RevisionConflict(conflict)
+    and conflict.steps.is_empty()
+    and "{conflict}" == "1st offered: 4..4 = 1 (blank) is refused, since the others give 4..4 = 0"
 }
