@@ -267,7 +267,7 @@ pub spec fn Sequence.is_explained_by(self, range: Range, explanation: Explanatio
 pub proof fn Sequence.is_consistent(self) {
   claim any entries: Entries { @allows(entries) }
 
-  prove @allows(example(self, []))
+  prove @allows(allowed_entries(self, []))
 }
 
 // Two sequences that hold the same reports give the same totals, however each came to hold them.

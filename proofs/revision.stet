@@ -9,7 +9,7 @@ proof fn what_is_left_agrees(sequence: Sequence, left: Network) {
   require every id, report in left.reports { sequence.report(id) == report }
   claim any entries: Entries { network_allows(left, entries) }
 
-  prove network_allows(left, example(sequence, []))
+  prove network_allows(left, allowed_entries(sequence, []))
 }
 
 proof fn next_report_fits(network: Network, so_far: Network, groups: Groups, report: Report) {

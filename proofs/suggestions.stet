@@ -51,10 +51,11 @@ proof fn only_a_bridge_settles(sequence: Sequence, range: Range, measured: Range
   require sequence.is_settled_by(range, [measured])
   claim is_bridge(sequence.groups, range, measured)
 
-  spec level = example(sequence, [])
+  spec level = allowed_entries(sequence, [])
   spec start_lifted =
-    example(sequence, [Lift { group: sequence.groups.group(range.start), amount: 1 }])
-  spec end_lifted = example(sequence, [Lift { group: sequence.groups.group(range.end), amount: 1 }])
+    allowed_entries(sequence, [Lift { group: sequence.groups.group(range.start), amount: 1 }])
+  spec end_lifted =
+    allowed_entries(sequence, [Lift { group: sequence.groups.group(range.end), amount: 1 }])
   prove level.total(range) != start_lifted.total(range)
     and level.total(range) != end_lifted.total(range)
   prove not level.reads_like(start_lifted, [measured])
@@ -143,7 +144,7 @@ proof fn any_totals_fit(sequence: Sequence, ranges: [Range]) {
       any entries: Entries { sequence.allows(entries) and entries.reads(ranges, totals) }
     }
   } by {
-    spec entries = example(sequence, lifts_for(sequence.groups, ranges, totals))
+    spec entries = allowed_entries(sequence, lifts_for(sequence.groups, ranges, totals))
     prove sequence.allows(entries) and entries.reads(ranges, totals)
   }
 }

@@ -441,7 +441,7 @@ proof fn fitting_step_may_be_wrong(
     stretches_match_levels(groups, steps, stretches, wrong, a, b)
   }
 
-  spec entries = example(others, lifts_along(groups, steps, wrong, steps.size + 1))
+  spec entries = allowed_entries(others, lifts_along(groups, steps, wrong, steps.size + 1))
   prove every at in 0..steps.size {
     at == wrong or entries.total(steps[at].report.range) == steps[at].report.total
   } by {

@@ -191,7 +191,7 @@ spec fn lifted_entries(groups: Groups, lifts: [Lift]) -> Entries {
 }
 
 // Returns entries that agree with every report, however far the groups are lifted.
-spec fn example(sequence: Sequence, lifts: [Lift]) -> Entries {
+spec fn allowed_entries(sequence: Sequence, lifts: [Lift]) -> Entries {
   claim sequence.allows(result)
 
   lifted_entries(sequence.groups, lifts)
@@ -205,7 +205,7 @@ proof fn any_total_fits(sequence: Sequence, range: Range, total: Int) {
   claim any entries: Entries { sequence.allows(entries) and entries.total(range) == total }
 
   spec amount = total - groups.level(range.end) + groups.level(range.start)
-  spec entries = example(sequence, [Lift { group: groups.group(range.end), amount }])
+  spec entries = allowed_entries(sequence, [Lift { group: groups.group(range.end), amount }])
   prove sequence.allows(entries) and entries.total(range) == total
 }
 
