@@ -2,6 +2,21 @@
 
 part proofs/labels
 
+// The characters that are written as a backslash and a letter.
+table Escape      | meant: Char | letter: Char {
+  quotation_mark  | '"'         | '"'
+  backslash       | '\\'        | '\\'
+  line_feed       | '\n'        | 'n'
+  carriage_return | '\r'        | 'r'
+  tab             | '\t'        | 't'
+}
+
+fn letter_for(c: Char) -> Char? { Escape.all.first_where(escape => escape.meant == c)?.letter }
+
+fn meant_by(letter: Char) -> Char? {
+  Escape.all.first_where(escape => escape.letter == letter)?.meant
+}
+
 // Whatever could break the line or hide a part of it is escaped, and other characters stay legible.
 pub fn quote(label: Str) -> Text {
   claim is_quoted(result, label)
@@ -22,10 +37,12 @@ fn add_escaped(edit text: Text, c: Char) {
   claim utf8_chars(text) == utf8_chars(old text) + escaped(Int(c))
 
   code = Int(c)
-  if escape_letter(c) is some(letter) {
+  if letter_for(c) is some(letter) {
     text.push('\\')
     text.push_char(letter)
   } else if c.is_unsafe_to_print() and code <= 0xffff {
+    // Four hex digits go no higher. The only unsafe characters above that are the private-use ones
+    // that stand for a file name's invalid bytes, and those can't break or hide a line.
     text.add("\\u")
     text.push_char(hex_digit(code / 4096))
     text.push_char(hex_digit(code / 256 % 16))
@@ -34,15 +51,6 @@ fn add_escaped(edit text: Text, c: Char) {
   } else {
     text.push_char(c)
   }
-}
-
-table escape_letter(c: Char) -> Char? {
-  '"'  => '"'
-  '\\' => '\\'
-  '\n' => 'n'
-  '\r' => 'r'
-  '\t' => 't'
-  else => none
 }
 
 fn hex_digit(value: Int) -> Char {
@@ -103,11 +111,7 @@ fn read_char(written: [Char]) -> (Char, Size)? {
       low = (try c.to_digit(16)) * 16 + (try d.to_digit(16))
       (try Char.of(u32(high * 256 + low)), 6)
     }
-    ['\\', 'n', ..] => ('\n', 2)
-    ['\\', 'r', ..] => ('\r', 2)
-    ['\\', 't', ..] => ('\t', 2)
-    ['\\', '"', ..] => ('"', 2)
-    ['\\', '\\', ..] => ('\\', 2)
+    ['\\', letter, ..] => (try meant_by(letter), 2)
     ['\\', ..] | ['"', ..] | [] => none
     [c, ..] => (c, 1)
   }
