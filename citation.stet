@@ -1,6 +1,5 @@
 // Reports that are offered, and how an answer refers to them alongside those that are held.
-import printf { replace_control_chars }
-import ./report { Range, Report, ReportId, Sign }
+import ./report { Range, Report, ReportId, Sign, report_text }
 
 // A report that isn't held, and so has no id.
 pub data Offer { range: Range, total: Int, source: Text }
@@ -30,11 +29,8 @@ table ordinal_suffix(tens: Int, units: Int) -> Str {
 // A report that may be either held or offered.
 pub data Citation { origin: Origin, range: Range, total: Int, source: Text }
 
-// Always shows one line, as a Report does.
 pub Citation is Shown {
-  fn text(self) -> Text {
-    "{@origin}: {@range} = {@total} ({replace_control_chars(@source)})"
-  }
+  fn text(self) -> Text { report_text(@range, @total, @source, name: @origin.text()) }
 }
 
 pub fn cite_held(report: Report) -> Citation {
@@ -53,17 +49,9 @@ pub fn Offer.cited(self, place: Size) -> Citation {
 // A Step of a chain that may have offered reports in it.
 pub data CitedStep { sign: Sign, report: Citation }
 
-pub fn CitedStep.from(self) -> Int {
-  if @sign is :plus { @report.range.start } else { @report.range.end }
-}
-
-pub fn CitedStep.to(self) -> Int {
-  if @sign is :plus { @report.range.end } else { @report.range.start }
-}
-
-pub fn CitedStep.amount(self) -> i128 {
-  if @sign is :plus { i128(@report.total) } else { -i128(@report.total) }
-}
+pub fn CitedStep.from(self) -> Int { @sign.from(@report.range) }
+pub fn CitedStep.to(self) -> Int { @sign.to(@report.range) }
+pub fn CitedStep.amount(self) -> i128 { @sign.amount(@report.total) }
 
 // Whether the steps lead from one boundary to another, each starting where the last one ended.
 pub spec fn is_cited_chain(steps: [CitedStep], from: Int, to: Int) -> Bool {

@@ -31,28 +31,50 @@ pub data ReportId { number: Int }
 
 pub data Report { id: ReportId, range: Range, total: Int, source: Text }
 
-// Always shows one line, so that a label can't pass for another step of a chain.
 pub Report is Shown {
-  fn text(self) -> Text { "{@range} = {@total} ({replace_control_chars(@source)})" }
+  fn text(self) -> Text { report_text(@range, @total, @source) }
 }
 
+// Shows a report, after its name if it has one. That's always one line, so that a label can't pass
+// for another step of a chain.
+pub fn report_text(range: Range, total: Int, source: Str, name: Str = "") -> Text {
+  separator = if name.is_empty() { "" } else { ": " }
+  "{name}{separator}{range} = {total} ({replace_control_chars(source)})"
+}
+
+// Adding a report leads from its start to its end, and subtracting it leads back.
 pub type Sign = plus | minus
 
-// A report's part in a chain. Adding it leads from its start to its end, and subtracting it leads
-// back.
+internal fn Sign.from(self, range: Range) -> Int {
+  if self is :plus { range.start } else { range.end }
+}
+
+internal fn Sign.to(self, range: Range) -> Int {
+  if self is :plus { range.end } else { range.start }
+}
+
+internal fn Sign.amount(self, total: Int) -> i128 {
+  if self is :plus { i128(total) } else { -i128(total) }
+}
+
+// A report's part in a chain.
 pub data Step { sign: Sign, report: Report }
 
-pub fn Step.from(self) -> Int {
-  if @sign is :plus { @report.range.start } else { @report.range.end }
-}
-
-pub fn Step.to(self) -> Int {
-  if @sign is :plus { @report.range.end } else { @report.range.start }
-}
+pub fn Step.from(self) -> Int { @sign.from(@report.range) }
+pub fn Step.to(self) -> Int { @sign.to(@report.range) }
 
 // What this step adds to the chain's total.
-pub fn Step.amount(self) -> i128 {
-  if @sign is :plus { i128(@report.total) } else { -i128(@report.total) }
+pub fn Step.amount(self) -> i128 { @sign.amount(@report.total) }
+
+// Shows a heading, and then each step of a chain on a line of its own.
+pub fn chain_text<S>(take heading: Text, steps: [S], show: fn(S) -> (Sign, Text)) -> Text {
+  var text = heading
+  for step in steps {
+    (sign, report) = show(step)
+    text.add("\n  {if sign is :plus { "+" } else { "-" }} {report}")
+  }
+
+  text
 }
 
 // Whether the steps lead from one boundary to another, each starting where the last one ended.

@@ -20,12 +20,8 @@ pub data RevisionConflict {
 pub RevisionConflict is Shown {
   fn text(self) -> Text {
     refused = @refused.cited(@place)
-    var text = "{refused} is refused, since the others give {refused.range} = {@implied_total}"
-    for step in @steps {
-      text.add("\n  {if step.sign is :plus { "+" } else { "-" }} {step.report}")
-    }
-
-    text
+    summary = "{refused} is refused, since the others give {refused.range} = {@implied_total}"
+    chain_text(summary, @steps, step => (step.sign, step.report.text()))
   }
 }
 
@@ -177,11 +173,10 @@ fn groups_for(network: Network) -> Groups {
 fn cited_step(step: Step, base: Int, offer_count: Size) -> CitedStep {
   proved require base + offer_count <= Int.max_value()
 
-  Report { id, range, total, source } = step.report
-  is_offered = base < id.number <= base + offer_count
-  origin: Origin = if is_offered { :offered(id.number - base - 1) } else { :held(id) }
-
-  CitedStep { sign: step.sign, report: Citation { origin, range, total, source } }
+  var report = cite_held(step.report)
+  number = step.report.id.number
+  if base < number <= base + offer_count { report.origin = :offered(number - base - 1) }
+  CitedStep { sign: step.sign, report }
 }
 
 // The claims above are written in terms of these definitions.

@@ -19,7 +19,7 @@ import ./groups { Group, Groups }
 import ./labels { is_quoted, quote, quoted_is_one_line, unquote }
 import ./limits { out_of_ids, worn_out }
 import ./network { Network, Reached, keys_of }
-import ./report as reports { is_chain }
+import ./report as reports { chain_text, is_chain }
 
 pub type Range = reports.Range
 pub type BackwardRange = reports.BackwardRange
@@ -36,15 +36,9 @@ pub type CitedStep = citations.CitedStep
 // to its end, and its amounts add up to the total, which may be too large for an Int.
 pub data Explanation { range: Range, total: i128, steps: List<Step> }
 
-// Shows the total, and then each report of the chain on a line of its own.
 pub Explanation is Shown {
   fn text(self) -> Text {
-    var text = "{@range} = {@total}"
-    for step in @steps {
-      text.add("\n  {if step.sign is :plus { "+" } else { "-" }} {step.report}")
-    }
-
-    text
+    chain_text("{@range} = {@total}", @steps, step => (step.sign, step.report.text()))
   }
 }
 
