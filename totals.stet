@@ -12,9 +12,9 @@ part known, revision, saving, suggestions, suspects
 part proofs/revision, proofs/saving, proofs/suggestions, proofs/suspects, proofs/totals
 
 import crc
-import printf { replace_control_chars }
 import ./citation as citations { cite_held, is_cited_chain }
 import ./entries as meaning { chain_implies_total }
+import ./explanation as explanations
 import ./groups { Group, Groups }
 import ./labels { is_quoted, quote, quoted_is_one_line, unquote }
 import ./limits { out_of_ids, worn_out }
@@ -27,30 +27,12 @@ pub type ReportId = reports.ReportId
 pub type Report = reports.Report
 pub type Sign = reports.Sign
 pub type Step = reports.Step
+pub type Explanation = explanations.Explanation
+pub type Conflict = explanations.Conflict
 pub type Offer = citations.Offer
 pub type Origin = citations.Origin
 pub type Citation = citations.Citation
 pub type CitedStep = citations.CitedStep
-
-// A range's total, and the chain of reports that implies it. The chain leads from the range's start
-// to its end, and its amounts add up to the total, which may be too large for an Int.
-pub data Explanation { range: Range, total: i128, steps: List<Step> }
-
-pub Explanation is Shown {
-  fn text(self) -> Text {
-    chain_text("{@range} = {@total}", @steps, step => (step.sign, step.report.text()))
-  }
-}
-
-// Why a report was refused: the others already imply a different total for its range.
-pub data Conflict { source: Text, refused_total: Int, implied: Explanation }
-
-pub Conflict is Shown {
-  fn text(self) -> Text {
-    source = replace_control_chars(@source)
-    "{source} reports {@implied.range} = {@refused_total}, but it's already known that {@implied}"
-  }
-}
 
 pub type Sequence { network: Network, groups: Groups, last_id: Int }
   claim @last_id >= 0
