@@ -230,7 +230,7 @@ These hold for any ranges, and after any amount of adding, withdrawing, revising
 
 **Finishing**
 - Every call ends. The package only panics if a sequence wears out or runs out of ids (see below), and only in `add`, `withdraw`, `revise`, `suspects` or `load`.
-- `suspects` and `withdraw` never run out of ids, however many have been given.
+- `suspects`, `withdraw` and `load` never run out of ids, however many have been given.
 
 proved.stet has the laws that take several calls, such as measuring what's suggested and then asking again.
 
@@ -248,7 +248,7 @@ Random histories are compared with Gaussian elimination. Each uses eight boundar
 - No smaller set of reports implies a total than its shortest chain.
 - No fewer measurements would settle a range's values, and a lower limit gives the start of the same list.
 - After a revision, ties between equally short chains fall just as they would after the single calls.
-- `load` doesn't run out of ids, and nor does a revision that's refused.
+- A report or a revision that's refused doesn't run out of ids.
 - A sequence stores no boundaries once its last report is withdrawn, and a revision drops those that it leaves unused.
 - The printed text of explanations, conflicts and suspects is right, and has one line for each step or suspect, whatever is in the labels.
 - A loaded sequence gives the same suggestions and suspects as the one that was saved.

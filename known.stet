@@ -21,14 +21,14 @@ pub fn Sequence.known_totals(self) -> List<KnownTotal> {
   claim every at in 1..result.size { result[at - 1].range.end < result[at].range.end }
 
   var totals = List<KnownTotal>(), latest_in_group = Map<Group, Int>()
-  ends = @groups.boundaries()
+  ends = @ledger.groups.boundaries()
   for at, end in ends {
     invariant every group, latest in latest_in_group {
-      @groups.group(latest) == group and ends[..at].has(latest)
+      @ledger.groups.group(latest) == group and ends[..at].has(latest)
     }
 
     invariant every done in ends[..at] {
-      latest_in_group.get(@groups.group(done)) is some(latest) and done <= latest
+      latest_in_group.get(@ledger.groups.group(done)) is some(latest) and done <= latest
     }
 
     invariant every known in totals {
@@ -47,7 +47,7 @@ pub fn Sequence.known_totals(self) -> List<KnownTotal> {
 
     prove every boundary in ends { ends[..at].has(boundary) == (boundary < end) }
 
-    start = latest_in_group.put(@groups.group(end), end) else continue
+    start = latest_in_group.put(@ledger.groups.group(end), end) else continue
     range = Range { start, end }
     totals.push(KnownTotal { range, total: @total(range) else never })
   }
@@ -67,7 +67,7 @@ pub fn Sequence.known_values(self) -> List<KnownValue> {
 
   claim every at in 1..result.size { result[at - 1].index < result[at].index }
 
-  @groups.boundaries().filter_map(index => KnownValue { index, value: try @value(index) })
+  @ledger.groups.boundaries().filter_map(index => KnownValue { index, value: try @value(index) })
 }
 
 // The claims above are written in terms of this definition.

@@ -60,113 +60,38 @@ pub fn Sequence.revise(edit self, withdrawn: [ReportId], added: [Offer]) -> List
 
   // Undoing a failed revision would reorder the links, and so change which chains are found. That's
   // why it's made on a draft.
-  Draft { network, groups } = @draft(withdrawn, added)
+  ledger = @draft(withdrawn, added)
   last_id = @last_id.checked_add(added.size) else out_of_ids()
   ids = List.filled_by(added.size, place => ReportId { number: @last_id + place + 1 })
-  proof revised_allows(before, network, withdrawn, added, @last_id)
-  self = Sequence { network, groups, last_id }
+  proof revised_allows(before, ledger, withdrawn, added, @last_id)
+  self = Sequence { ledger, last_id }
   ids
 }
 
-// The reports that a revision would leave. Unlike a sequence, it may hold them under any ids.
-type Draft { network: Network, groups: Groups }
-  claim levels_fit(@network, @groups)
-  claim groups_are_joined(@network, @groups)
-
-// Tries a revision on a copy. It gives no ids, so it works even if there aren't enough left.
-fn Sequence.draft(self, withdrawn: [ReportId], added: [Offer]) -> Draft fails RevisionConflict {
+// Returns the reports that a revision would leave. It gives no ids, so it works even if there
+// aren't enough left.
+fn Sequence.draft(self, withdrawn: [ReportId], added: [Offer]) -> Ledger fails RevisionConflict {
   claim if fails RevisionConflict(conflict) { @is_refused_by(withdrawn, added, conflict) }
   claim if succeeds {
-    is_drafted(result.network, self, withdrawn, added, @draft_base(added.size))
+    is_drafted(result, self, withdrawn, added, @id_base(added.size))
   }
 
-  base = @draft_base(added.size)
-  var draft = @without(withdrawn)
+  base = @id_base(added.size)
+  var draft = @ledger.without(withdrawn)
   for place, offer in added {
-    invariant is_drafted(draft.network, self, withdrawn, added[..place], base)
+    invariant is_drafted(draft, self, withdrawn, added[..place], base)
 
     Offer { range, total, source } = offer
-    if draft.groups.total(range.start, range.end) is some(implied_total)
-        and implied_total != total {
-      // Reports hold a group together, so neither end is on an island without the other.
-      :chain(chain) = draft.network.route(range.start, range.end) else never
-      steps = chain.map(step => cited_step(step, base, place))
-      refusal = RevisionConflict { place, refused: offer, implied_total, steps }
-      proof conflict_is_cited(self, draft, withdrawn, added, base, chain, refusal)
+    id = ReportId { number: base + 1 + place }
+    draft.add(Report { id, range, total, source }) catch Conflict { implied, .. } {
+      steps = implied.steps.map(step => cited_step(step, base, place))
+      refusal = RevisionConflict { place, refused: offer, implied_total: implied.total, steps }
+      proof conflict_is_cited(self, draft, withdrawn, added, base, implied, refusal)
       fail refusal
     }
-
-    draft.insert(Report { id: ReportId { number: base + 1 + place }, range, total, source })
   }
 
   draft
-}
-
-// Adds a report that agrees with the others, under the id that it comes with.
-fn Draft.insert(edit self, take report: Report) {
-  spec added = old report
-  proved require not @network.reports.has(report.id)
-  proved require (@groups.total(report.range.start, report.range.end) else report.total)
-    == report.total
-  claim every id: ReportId {
-    @network.reports.get(id)
-      == if id == added.id { some(added) } else { (old self).network.reports.get(id) }
-  }
-
-  if @groups.total(report.range.start, report.range.end) is none {
-    proof chains_stay_in_groups(@network, @groups, report.range)
-    join_ends(edit @groups, @network, report.range, report.total)
-  }
-
-  @network.insert(report)
-}
-
-// A draft holds the offered reports under the ids after this number. Those are the next ones, or if
-// too few are left, negative ones, which no held report has.
-fn Sequence.draft_base(self, offer_count: Size) -> Int {
-  if @last_id <= Int.max_value() - offer_count { @last_id } else { -1 - offer_count }
-}
-
-// Returns what would be left after some withdrawals. Regrouping once at the end saves the search
-// that `withdraw` makes each time, which may visit every report.
-fn Sequence.without(self, withdrawn: [ReportId]) -> Draft {
-  claim every id: ReportId {
-    result.network.reports.get(id) == if withdrawn.has(id) { none } else { @report(id) }
-  }
-
-  if withdrawn.is_empty() { return Draft { network: @network, groups: @groups } }
-
-  var network = copy @network
-  for at, id in withdrawn {
-    invariant every other: ReportId {
-      network.reports.get(other) == if withdrawn[..at].has(other) { none } else { @report(other) }
-    }
-
-    _ = network.remove(id)
-  }
-
-  proof what_is_left_agrees(self, network)
-  groups = groups_for(network)
-  Draft { network, groups }
-}
-
-// Works out the groups of reports that agree, as if each were added in turn.
-fn groups_for(network: Network) -> Groups {
-  proved require any entries: Entries { network_allows(network, entries) }
-  proved require every id, _ in network.reports { id.number >= 1 }
-  claim levels_fit(network, result) and groups_are_joined(network, result)
-
-  var so_far = Draft { network: Network(), groups: Groups() }
-  for _, report in network.reports {
-    invariant every id: ReportId {
-      so_far.network.reports.get(id) == if _rest.has(id) { none } else { network.reports.get(id) }
-    }
-
-    proof next_report_fits(network, so_far.network, so_far.groups, report)
-    so_far.insert(report)
-  }
-
-  so_far.groups
 }
 
 // The ids that a draft has used for the offered reports mustn't be shown.
@@ -209,8 +134,9 @@ pub spec fn Sequence.would_allow(
   added: [Offer],
   entries: Entries,
 ) -> Bool {
-  entries.agree_with_all(added)
-    and every id, report in @network.reports { withdrawn.has(id) or entries.agree_with(report) }
+  entries.agree_with_all(added) and every id, report in @ledger.network.reports {
+    withdrawn.has(id) or entries.agree_with(report)
+  }
 }
 
 // Whether a citation is a true copy of a report that would stay, or of one that would be added.

@@ -102,7 +102,7 @@ pub LoadProblem is Shown {
 // layout, otherwise at the first report that contradicts those above it, and otherwise at the end
 // line if its checksum doesn't match.
 pub fn Sequence.load(text: Str) -> Sequence fails LoadError {
-  claim never panics except [worn_out, out_of_ids]
+  claim never panics except [worn_out]
   claim every original: Sequence {
     if original.is_saved_as(text) { succeeds and result.holds_the_same_as(original) }
   } by {
@@ -184,21 +184,17 @@ fn restore(saved: Saved) -> Sequence fails LoadError {
 
   claim if succeeds { result.is_listed_in(saved) }
 
-  var sequence = Sequence()
+  var ledger = Ledger()
   for at, report in saved.reports {
-    invariant sequence.last_id == if at == 0 { 0 } else { saved.reports[at - 1].id.number }
-    invariant every done in saved.reports[..at] { sequence.report(done.id) == done }
-    invariant every _, held in sequence.network.reports { saved.reports[..at].has(held) }
+    invariant every done in saved.reports[..at] { ledger.report(done.id) == done }
+    invariant every _, held in ledger.network.reports { saved.reports[..at].has(held) }
 
-    // This skips the ids that were withdrawn, so that `add` gives the report its own.
-    sequence.last_id = report.id.number - 1
-    _ = sequence.add(report.range, report.total, report.source) catch Conflict(conflict) {
+    ledger.add(report) catch conflict {
       fail LoadError { line: first_report_line + at, problem: :conflict(conflict) }
     }
   }
 
-  sequence.last_id = saved.last_id
-  sequence
+  Sequence { ledger, last_id: saved.last_id }
 }
 
 // What a text says, though its reports may not agree.
@@ -335,7 +331,7 @@ spec fn Sequence.is_listed_in(self, saved: Saved) -> Bool {
   saved.last_id == @last_id
     and has_rising_ids(saved)
     and (every report in saved.reports { @report(report.id) == report })
-    and every _, report in @network.reports { saved.reports.has(report) }
+    and every _, report in @ledger.network.reports { saved.reports.has(report) }
 }
 
 spec fn has_rising_ids(saved: Saved) -> Bool {

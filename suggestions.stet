@@ -27,13 +27,13 @@ pub fn Sequence.suggest_for_values(self, range: Range, limit: Size) -> List<Rang
     every index in range.start..range.end { @value(index) is not none }
   }
 
-  var suggestions = List<Range>(), seen = Set.of([@groups.group(range.start)])
+  var suggestions = List<Range>(), seen = Set.of([@ledger.groups.group(range.start)])
   for index in range.start..range.end {
-    invariant suggestions.size <= limit and seen.has(@groups.group(index))
+    invariant suggestions.size <= limit and seen.has(@ledger.groups.group(index))
     invariant every suggestion in suggestions {
       range.start <= suggestion.start
         and suggestion.end <= range.end
-        and not @groups.are_together(suggestion.start, suggestion.end)
+        and not @ledger.groups.are_together(suggestion.start, suggestion.end)
     }
 
     invariant every suggestion in suggestions {
@@ -42,24 +42,27 @@ pub fn Sequence.suggest_for_values(self, range: Range, limit: Size) -> List<Rang
 
     invariant every at in 1..suggestions.size { suggestions[at - 1].start < suggestions[at].start }
     invariant every group in seen {
-      any boundary in range.start..=index { @groups.group(boundary) == group }
+      any boundary in range.start..=index { @ledger.groups.group(boundary) == group }
     }
 
-    invariant ties_back(@groups, suggestions, range.start, index)
-    invariant each_reaches_a_new_group(@groups, suggestions)
+    invariant ties_back(@ledger.groups, suggestions, range.start, index)
+    invariant each_reaches_a_new_group(@ledger.groups, suggestions)
     invariant every suggestion in suggestions {
-      seen.has(@groups.group(suggestion.start)) and seen.has(@groups.group(suggestion.end))
+      seen.has(@ledger.groups.group(suggestion.start))
+        and seen.has(@ledger.groups.group(suggestion.end))
     }
 
     invariant if suggestions.is_empty() {
-      (every group in seen { group == @groups.group(range.start) })
-        and every boundary in range.start..=index { @groups.are_together(range.start, boundary) }
+      (every group in seen { group == @ledger.groups.group(range.start) })
+        and every boundary in range.start..=index {
+          @ledger.groups.are_together(range.start, boundary)
+        }
     }
 
     if suggestions.size == limit { break }
 
     // The suggestions so far would join all the groups that have been seen, and no other.
-    if seen.add(@groups.group(index + 1)) {
+    if seen.add(@ledger.groups.group(index + 1)) {
       suggestions.push(Range { start: index, end: index + 1 })
     }
   }
@@ -93,10 +96,11 @@ pub fn Sequence.suggest_for_total(self, range: Range) -> Range? {
   if @total(range) is not none { return none }
 
   // It has to join the groups of the range's two ends, so its own ends are neighbors in this list.
-  ends = (@groups.members(range.start) + @groups.members(range.end)).sorted()
+  ends = (@ledger.groups.members(range.start) + @ledger.groups.members(range.end)).sorted()
   var best = range
   for at in 1..ends.size {
-    invariant is_bridge(@groups, range, best) and beats_neighbors(@groups, ends[..at], best)
+    invariant is_bridge(@ledger.groups, range, best)
+      and beats_neighbors(@ledger.groups, ends[..at], best)
 
     candidate = Range { start: ends[at - 1], end: ends[at] }
     is_better = (candidate.size(), candidate.start) < (best.size(), best.start)

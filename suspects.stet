@@ -63,8 +63,8 @@ pub fn Sequence.suspects(self, offered: [Offer]) -> Diagnosis {
   proof loop_splits_reports(self, offered, all, steps)
 
   // If the others disagree too, it takes a second mistake.
-  others = sequence_off_loop(all, steps) else return :no_single_mistake
-  corrections = others.corrections(steps)
+  others = reports_off_loop(all, steps) else return :no_single_mistake
+  corrections = corrections_for(others, steps)
   proof corrections_give_suspects(self, offered, all, steps, others, corrections)
   suspects = suspects_among(all, corrections)
   if suspects.is_empty() { :no_single_mistake } else { :suspects(suspects) }
@@ -115,7 +115,7 @@ fn Sequence.faulty_loop(self, offered: [Offer]) -> List<CitedStep>? {
     return conflict.steps + [back]
   }
 
-  proof draft_agrees(draft)
+  proof draft.is_consistent()
   none
 }
 
@@ -129,37 +129,41 @@ fn Sequence.citations(self, offered: [Offer]) -> List<Citation> {
   all
 }
 
-// Returns a sequence of the reports that aren't on a loop, or none if they disagree.
-fn sequence_off_loop(all: [Citation], steps: [CitedStep]) -> Sequence? {
+// Returns the reports that aren't on a loop, or none if they disagree.
+fn reports_off_loop(all: [Citation], steps: [CitedStep]) -> Ledger? {
   claim every entries: Entries {
     agrees_off_loop(entries, all, steps) == (result is some(others) and others.allows(entries))
   }
 
   on_loop = Set.of(steps.map(step => step.report.origin))
-  var offers = List<Offer>()
+  var others = Ledger()
   for at, report in all {
+    invariant every id, _ in others.network.reports { id.number < at }
     invariant every entries: Entries {
-      entries.agree_with_all(offers) == agrees_off_loop(entries, all[..at], steps)
+      others.allows(entries) == agrees_off_loop(entries, all[..at], steps)
     }
 
     prove on_loop.has(report.origin) == is_on_loop(steps, report.origin)
     if on_loop.has(report.origin) { continue }
-    offers.push(Offer { range: report.range, total: report.total, source: "" })
+
+    // Only their totals are asked for, so they don't need their own ids or labels.
+    id = ReportId { number: at }
+    others.add(Report { id, range: report.range, total: report.total, source: "" }) catch _ {
+      return none
+    }
   }
 
-  empty = Sequence()
-  Draft { network, groups } = empty.draft([], offers) catch _ { return none }
-  Sequence { network, groups, last_id: offers.size }
+  others
 }
 
-// Returns what each of a loop's reports should have read, if the rest of the loop agrees with this
-// sequence.
-fn Sequence.corrections(self, steps: [CitedStep]) -> Map<Origin, i128> {
+// Returns what each of a loop's reports should have read, if the rest of the loop agrees with the
+// other reports.
+fn corrections_for(others: Ledger, steps: [CitedStep]) -> Map<Origin, i128> {
   proved require is_faulty_loop(steps)
-  claim are_corrections(self, steps, result)
+  claim are_corrections(others, steps, result)
 
   excess = steps.sum(step => step.amount())
-  stretches = stretches_of(@groups, steps)
+  stretches = stretches_of(others.groups, steps)
   blamed = steps_to_blame(stretches, excess)
   var corrections = Map<Origin, i128>()
   for done, at in blamed {
@@ -169,7 +173,7 @@ fn Sequence.corrections(self, steps: [CitedStep]) -> Map<Origin, i128> {
     corrections[report.origin] = report.total + if sign is :plus { -excess } else { excess }
   }
 
-  proof blamed_steps_are_right(self, steps, stretches, blamed, corrections)
+  proof blamed_steps_are_right(others, steps, stretches, blamed, corrections)
   corrections
 }
 
@@ -262,7 +266,9 @@ pub spec fn Sequence.allows_without(
   left_out: Origin,
   entries: Entries,
 ) -> Bool {
-  (every id, report in @network.reports { left_out == :held(id) or entries.agree_with(report) })
+  (every id, report in @ledger.network.reports {
+    left_out == :held(id) or entries.agree_with(report)
+  })
     and every place, offer in offered {
       (left_out is :offered(skipped) and skipped == place)
         or entries.total(offer.range) == offer.total

@@ -9,16 +9,16 @@ must only panic explicitly
 must terminate
 
 part known, revision, saving, suggestions, suspects
-part proofs/revision, proofs/saving, proofs/suggestions, proofs/suspects, proofs/totals
+part proofs/revision, proofs/saving, proofs/suggestions, proofs/suspects
 
 import crc
 import ./citation as citations { cite_held, is_cited_chain }
-import ./entries as meaning { chain_implies_total }
+import ./entries as meaning
 import ./explanation as explanations
 import ./groups { Group, Groups }
 import ./labels { is_quoted, quote, quoted_is_one_line, unquote }
+import ./ledger { Ledger, Lift, allowed_entries, groups_decide_total, levels_are_forced, lifted }
 import ./limits { out_of_ids, worn_out }
-import ./network { Network, Reached, keys_of }
 import ./report as reports { chain_text, is_chain }
 
 pub type Range = reports.Range
@@ -34,19 +34,17 @@ pub type Origin = citations.Origin
 pub type Citation = citations.Citation
 pub type CitedStep = citations.CitedStep
 
-pub type Sequence { network: Network, groups: Groups, last_id: Int }
+pub type Sequence { ledger: Ledger, last_id: Int }
   claim @last_id >= 0
-  claim every id, _ in @network.reports { 1 <= id.number <= @last_id }
+  claim every id, _ in @ledger.network.reports { 1 <= id.number <= @last_id }
   // An id that's been given stays given, whatever method is added later.
   claim every method { @last_id >= old @last_id }
-  claim levels_fit(@network, @groups)
-  claim groups_are_joined(@network, @groups)
 
 pub fn Sequence.new() -> Sequence {
   claim every id: ReportId { result.report(id) is none }
   claim result.ids_given() == 0
 
-  Sequence { network: Network(), groups: Groups(), last_id: 0 }
+  Sequence { ledger: Ledger(), last_id: 0 }
 }
 
 // Records a range's total, unless that contradicts the other reports. One that they already imply
@@ -81,34 +79,17 @@ pub fn Sequence.add(edit self, range: Range, total: Int, source: Str) -> ReportI
     }
   }
 
-  match @total(range) {
-    some(known) => if known != total {
-      fail Conflict { source, refused_total: total, implied: @explain_known(range) }
-    }
-    none => {
-      proof chains_stay_in_groups(@network, @groups, range)
-      join_ends(edit @groups, @network, range, total)
-    }
-  }
-
+  id = ReportId { number: @id_base(1) + 1 }
+  @ledger.add(Report { id, range, total, source })
   @last_id = @last_id.checked_add(1) else out_of_ids()
-  id = ReportId { number: @last_id }
-  @network.insert(Report { id, range, total, source })
   id
 }
 
-// Makes one group of the two that a range's ends are in, for a report that's about to be inserted.
-fn join_ends(edit groups: Groups, network: Network, range: Range, total: Int) {
-  proved require every steps: List<Step> {
-    not (network.holds_all(steps) and is_chain(steps, range.start, range.end))
-  }
-
-  :island(island) = network.route(range.start, range.end) else never
-  if island.has(range.start) {
-    groups.join(island, range.start, range.end, total)
-  } else {
-    groups.join(island, range.end, range.start, -i128(total))
-  }
+// New reports are tried under the ids after this number. Those are the next ones, or if too few are
+// left, negative ones that no held report has. So a call only runs out of ids once it has to give
+// one, and never if it's refused.
+fn Sequence.id_base(self, count: Size) -> Int {
+  if @last_id <= Int.max_value() - count { @last_id } else { -1 - count }
 }
 
 // Removes a report and returns it, or returns none if it isn't held.
@@ -119,29 +100,7 @@ pub fn Sequence.withdraw(edit self, id: ReportId) -> Report? {
   claim every other: ReportId { other == id or @report(other) == before.report(other) }
   claim @ids_given() == before.ids_given()
 
-  report = try @network.remove(id)
-  (start, end) = (report.range.start, report.range.end)
-  route = @network.route(start, end)
-  if route is :island(island) {
-    @groups.split_off(island)
-    proof split_groups_hold(before.network, @network, report, before.groups, @groups, island)
-  }
-
-  proof if route is :chain(steps) {
-    another_chain_holds(before.network, @network, report, @groups, steps)
-  }
-
-  prove levels_fit(@network, @groups) and groups_are_joined(@network, @groups)
-  forget_if_unused(edit @groups, @network, start)
-  forget_if_unused(edit @groups, @network, end)
-  report
-}
-
-fn forget_if_unused(edit groups: Groups, network: Network, boundary: Int) {
-  proved require levels_fit(network, groups) and groups_are_joined(network, groups)
-  claim levels_fit(network, groups) and groups_are_joined(network, groups)
-
-  if network.link_count(boundary) == 0 { groups.forget(boundary) }
+  @ledger.withdraw(id)
 }
 
 // Returns a range's total, or none if it's still unknown. It takes constant time.
@@ -159,8 +118,8 @@ pub fn Sequence.total(self, range: Range) -> i128? {
     }
   }
 
-  proof groups_decide_total(self, range)
-  @groups.total(range.start, range.end)
+  proof groups_decide_total(@ledger, range)
+  @ledger.total(range)
 }
 
 // Returns one entry, or none if it's still unknown.
@@ -179,23 +138,11 @@ pub fn Sequence.explain(self, range: Range) -> Explanation? {
   claim result?.total == @total(range)
   claim if result is some(explanation) { @is_explained_by(range, explanation) }
 
-  if @total(range) is none { none } else { @explain_known(range) }
-}
-
-fn Sequence.explain_known(self, range: Range) -> Explanation {
-  proved require @groups.are_together(range.start, range.end)
-  claim @is_explained_by(range, result)
-  claim result.total == @groups.level(range.end) - @groups.level(range.start)
-
-  // Reports hold a group together, so neither end is on an island without the other.
-  :chain(steps) = @network.route(range.start, range.end) else never
-  proof chain_implies_total(steps, range)
-  proof chain_gives_levels(@network, @groups, steps, range.start, range.end)
-  Explanation { range, total: steps.sum(step => step.amount()), steps }
+  if @total(range) is none { none } else { @ledger.explain(range) }
 }
 
 // Returns the report with this id, if the sequence holds it.
-pub fn Sequence.report(self, id: ReportId) -> Report? { @network.reports.get(id) }
+pub fn Sequence.report(self, id: ReportId) -> Report? { @ledger.report(id) }
 
 // Returns the reports that are held, in the order that they were added.
 pub fn Sequence.reports(self) -> List<Report> {
@@ -207,7 +154,7 @@ pub fn Sequence.reports(self) -> List<Report> {
 
   claim every at in 1..result.size { result[at - 1].id.number < result[at].id.number }
 
-  @network.reports.values().sorted_by(report => report.id.number)
+  @ledger.network.reports.values().sorted_by(report => report.id.number)
 }
 
 // The claims above are written in terms of these definitions.
@@ -218,32 +165,19 @@ pub type Entries = meaning.Entries
 pub spec fn Sequence.ids_given(self) -> Int { @last_id }
 
 // Whether some entries agree with every report that's held.
-pub spec fn Sequence.allows(self, entries: Entries) -> Bool {
-  every _, report in @network.reports { entries.agree_with(report) }
-}
+pub spec fn Sequence.allows(self, entries: Entries) -> Bool { @ledger.allows(entries) }
 
 // Whether an explanation is a shortest chain of held reports, which imply its total without any
 // others, and add up to it when each is given its sign.
 pub spec fn Sequence.is_explained_by(self, range: Range, explanation: Explanation) -> Bool {
-  spec steps = explanation.steps
-  explanation.range == range
-    and is_chain(steps, range.start, range.end)
-    and @network.holds_all(steps)
-    and @network.has_no_chain_below(steps.size, range.start, range.end)
-    and explanation.total
-      == steps.sum(step => if step.sign is :plus { step.report.total } else { -step.report.total })
-    and every entries: Entries {
-      if every step in steps { entries.agree_with(step.report) } {
-        entries.total(range) == explanation.total
-      }
-    }
+  @ledger.is_explained_by(range, explanation)
 }
 
 // The reports that are held never contradict each other.
 pub proof fn Sequence.is_consistent(self) {
   claim any entries: Entries { @allows(entries) }
 
-  prove @allows(allowed_entries(self, []))
+  @ledger.is_consistent()
 }
 
 // Two sequences that hold the same reports give the same totals, however each came to hold them.
@@ -254,6 +188,6 @@ pub proof fn Sequence.depends_only_on_reports(self, other: Sequence, range: Rang
   prove every entries: Entries { @allows(entries) == other.allows(entries) }
 
   @is_consistent()
-  groups_decide_total(self, range)
-  groups_decide_total(other, range)  // The same entries decide the other's total.
+  groups_decide_total(@ledger, range)
+  groups_decide_total(other.ledger, range)  // The same entries decide the other's total.
 }

@@ -6,12 +6,12 @@ test "withdrawing every report leaves nothing stored" (ends: List<(u8, u8)>) {
   }
 
   for report in sequence.reports() { _ = sequence.withdraw(report.id) }
-  expect sequence.groups.marks.is_empty()
+  expect sequence.ledger.groups.marks.is_empty()
 }
 
 test "a revision stores only the boundaries of the reports that are left" {
   var sequence = Sequence()
   ids = List.filled_by(4, day => sequence.add(Range(day, day + 1), 10, ""))
   _ = sequence.revise(ids[1..], [])
-  expect sequence.groups.boundaries() == [0, 1]
+  expect sequence.ledger.groups.boundaries() == [0, 1]
 }

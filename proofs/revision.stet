@@ -1,44 +1,10 @@
-// Why a revision's draft has the right groups, and why its conflict cites the right reports.
+// Why a revision's draft has the right reports, and why its conflict cites them rightly.
 part of totals
 
-spec fn network_allows(network: Network, entries: Entries) -> Bool {
-  every _, report in network.reports { entries.agree_with(report) }
-}
-
-proof fn what_is_left_agrees(sequence: Sequence, left: Network) {
-  require every id, report in left.reports { sequence.report(id) == report }
-  claim any entries: Entries { network_allows(left, entries) }
-
-  prove network_allows(left, allowed_entries(sequence, []))
-}
-
-proof fn next_report_fits(network: Network, so_far: Network, groups: Groups, report: Report) {
-  spec (start, end) = (report.range.start, report.range.end)
-
-  require any entries: Entries { network_allows(network, entries) }
-  require every id, _ in network.reports { id.number >= 1 }
-  require levels_fit(so_far, groups), groups_are_joined(so_far, groups)
-  require network.reports.get(report.id) == report
-  require every id, known in so_far.reports { network.reports.get(id) == known }
-
-  claim if groups.are_together(start, end) {
-    groups.level(end) - groups.level(start) == report.total
-  }
-
-  spec sequence = Sequence { network: so_far, groups, last_id: Int.max_value() }
-  groups_decide_total(sequence, report.range)
-}
-
-proof fn draft_agrees(draft: Draft) {
-  claim any entries: Entries { network_allows(draft.network, entries) }
-
-  prove network_allows(draft.network, lifted_entries(draft.groups, []))
-}
-
-// Whether a network has the reports that would stay, and the added ones under the ids after the
+// Whether a draft has the reports that would stay, and the added ones under the ids after the
 // base, which no report had before.
 spec fn is_drafted(
-  network: Network,
+  draft: Ledger,
   before: Sequence,
   withdrawn: [ReportId],
   added: [Offer],
@@ -50,36 +16,36 @@ spec fn is_drafted(
       spec place = id.number - base - 1
       if 0 <= place < added.size {
         spec offer = added[place]
-        network.reports.get(id)
+        draft.report(id)
           == Report { id, range: offer.range, total: offer.total, source: offer.source }
       } else if withdrawn.has(id) {
-        network.reports.get(id) is none
+        draft.report(id) is none
       } else {
-        network.reports.get(id) == before.report(id)
+        draft.report(id) == before.report(id)
       }
     }
 }
 
 proof fn revised_allows(
   before: Sequence,
-  after: Network,
+  after: Ledger,
   withdrawn: [ReportId],
   added: [Offer],
   base: Int,
 ) {
   require is_drafted(after, before, withdrawn, added, base)
   claim every entries: Entries {
-    network_allows(after, entries) == before.would_allow(withdrawn, added, entries)
+    after.allows(entries) == before.would_allow(withdrawn, added, entries)
   }
 
   prove every place, offer in added {
-    after.reports.get(ReportId { number: base + 1 + place }) is some(report)
+    after.report(ReportId { number: base + 1 + place }) is some(report)
       and report.range == offer.range
       and report.total == offer.total
   }
 
-  prove every id, report in before.network.reports {
-    withdrawn.has(id) or after.reports.get(id) == report
+  prove every id, report in before.ledger.network.reports {
+    withdrawn.has(id) or after.report(id) == report
   }
 }
 
@@ -101,36 +67,32 @@ spec fn uncited(step: CitedStep, base: Int) -> Step {
 
 proof fn conflict_is_cited(
   before: Sequence,
-  draft: Draft,
+  draft: Ledger,
   withdrawn: [ReportId],
   offered: [Offer],
   base: Int,
-  implied: [Step],
+  implied: Explanation,
   conflict: RevisionConflict,
 ) {
   require offered.get(conflict.place) == conflict.refused
 
   spec (earlier, range) = (offered[..conflict.place], conflict.refused.range)
 
-  require is_drafted(draft.network, before, withdrawn, earlier, base)
-  require is_chain(implied, range.start, range.end), draft.network.holds_all(implied)
-  require draft.network.has_no_chain_below(implied.size, range.start, range.end)
-  require conflict.implied_total == draft.groups.level(range.end) - draft.groups.level(range.start)
-  require conflict.implied_total != conflict.refused.total, conflict.steps.size == implied.size
+  require is_drafted(draft, before, withdrawn, earlier, base), draft.is_explained_by(range, implied)
+  require conflict.implied_total == implied.total, implied.total != conflict.refused.total
+  require conflict.steps.size == implied.steps.size
   require every at, step in conflict.steps {
-    uncited(step, base) == implied[at] and before.would_have(withdrawn, earlier, step.report)
+    uncited(step, base) == implied.steps[at] and before.would_have(withdrawn, earlier, step.report)
   }
 
   claim before.is_refused_by(withdrawn, offered, conflict)
 
-  revised_allows(before, draft.network, withdrawn, earlier, base)
-  draft_agrees(draft)
-  chain_implies_total(implied, range)
-  chain_gives_levels(draft.network, draft.groups, implied, range.start, range.end)
+  revised_allows(before, draft, withdrawn, earlier, base)
+  draft.is_consistent()
   prove every at, step in conflict.steps {
-    step.from() == implied[at].from()
-      and step.to() == implied[at].to()
-      and step.amount() == implied[at].amount()
+    step.from() == implied.steps[at].from()
+      and step.to() == implied.steps[at].to()
+      and step.amount() == implied.steps[at].amount()
   }
 
   prove conflict.implied_total == conflict.steps.sum(step => step.amount())

@@ -4,11 +4,11 @@ part of totals
 // Any two sets of entries that the reports allow have the same total between boundaries of a group.
 proof fn group_moves_as_one(sequence: Sequence, a: Entries, b: Entries, x: Int, y: Int) {
   require Int.min_value() <= x <= Int.max_value(), Int.min_value() <= y <= Int.max_value()
-  require sequence.allows(a), sequence.allows(b), sequence.groups.are_together(x, y)
+  require sequence.allows(a), sequence.allows(b), sequence.ledger.groups.are_together(x, y)
   claim a.running_total(y) - a.running_total(x) == b.running_total(y) - b.running_total(x)
 
-  levels_are_forced(sequence, a, Range { start: min(x, y), end: max(x, y) })
-  levels_are_forced(sequence, b, Range { start: min(x, y), end: max(x, y) })
+  levels_are_forced(sequence.ledger, a, Range { start: min(x, y), end: max(x, y) })
+  levels_are_forced(sequence.ledger, b, Range { start: min(x, y), end: max(x, y) })
 }
 
 // Whether a measurement joins the groups of a range's two ends.
@@ -20,7 +20,7 @@ spec fn is_bridge(groups: Groups, range: Range, measured: Range) -> Bool {
 }
 
 proof fn bridge_settles(sequence: Sequence, range: Range, bridge: Range) {
-  require is_bridge(sequence.groups, range, bridge)
+  require is_bridge(sequence.ledger.groups, range, bridge)
   claim sequence.is_settled_by(range, [bridge])
 
   prove every a: Entries {
@@ -30,8 +30,8 @@ proof fn bridge_settles(sequence: Sequence, range: Range, bridge: Range) {
       }
     }
   } by {
-    spec is_forward = sequence.groups.are_together(bridge.start, range.start)
-      and sequence.groups.are_together(bridge.end, range.end)
+    spec is_forward = sequence.ledger.groups.are_together(bridge.start, range.start)
+      and sequence.ledger.groups.are_together(bridge.end, range.end)
     group_moves_as_one(
       sequence,
       a,
@@ -47,15 +47,17 @@ proof fn bridge_settles(sequence: Sequence, range: Range, bridge: Range) {
 
 // Lifting the group of either end changes the range's total, so the measurement has to notice both.
 proof fn only_a_bridge_settles(sequence: Sequence, range: Range, measured: Range) {
-  require not sequence.groups.are_together(range.start, range.end)
+  require not sequence.ledger.groups.are_together(range.start, range.end)
   require sequence.is_settled_by(range, [measured])
-  claim is_bridge(sequence.groups, range, measured)
+  claim is_bridge(sequence.ledger.groups, range, measured)
 
-  spec level = allowed_entries(sequence, [])
-  spec start_lifted =
-    allowed_entries(sequence, [Lift { group: sequence.groups.group(range.start), amount: 1 }])
-  spec end_lifted =
-    allowed_entries(sequence, [Lift { group: sequence.groups.group(range.end), amount: 1 }])
+  spec level = allowed_entries(sequence.ledger, [])
+  spec start_lifted = allowed_entries(sequence.ledger, [
+    Lift { group: sequence.ledger.groups.group(range.start), amount: 1 },
+  ])
+  spec end_lifted = allowed_entries(sequence.ledger, [
+    Lift { group: sequence.ledger.groups.group(range.end), amount: 1 },
+  ])
   prove level.total(range) != start_lifted.total(range)
     and level.total(range) != end_lifted.total(range)
   prove not level.reads_like(start_lifted, [measured])
@@ -92,7 +94,7 @@ proof fn beats_wider(groups: Groups, ends: [Int], best: Range, low: Int, high: I
 }
 
 proof fn no_bridge_is_preferred(sequence: Sequence, range: Range, ends: [Int], best: Range) {
-  spec groups = sequence.groups
+  spec groups = sequence.ledger.groups
 
   require not groups.are_together(range.start, range.end)
   require every end in ends { Int.min_value() <= end <= Int.max_value() }
@@ -136,7 +138,7 @@ spec fn lifts_for(groups: Groups, ranges: [Range], totals: [Int]) -> [Lift] {
 }
 
 proof fn any_totals_fit(sequence: Sequence, ranges: [Range]) {
-  require each_reaches_a_new_group(sequence.groups, ranges)
+  require each_reaches_a_new_group(sequence.ledger.groups, ranges)
   claim sequence.leaves_open(ranges)
 
   prove every totals: List<Int> {
@@ -144,7 +146,8 @@ proof fn any_totals_fit(sequence: Sequence, ranges: [Range]) {
       any entries: Entries { sequence.allows(entries) and entries.reads(ranges, totals) }
     }
   } by {
-    spec entries = allowed_entries(sequence, lifts_for(sequence.groups, ranges, totals))
+    spec entries =
+      allowed_entries(sequence.ledger, lifts_for(sequence.ledger.groups, ranges, totals))
     prove sequence.allows(entries) and entries.reads(ranges, totals)
   }
 }
@@ -169,7 +172,7 @@ proof fn tied_boundaries_move_as_one(
   end: Int,
 ) {
   require Int.min_value() <= start <= end <= Int.max_value(),
-    ties_back(sequence.groups, measured, start, end)
+    ties_back(sequence.ledger.groups, measured, start, end)
   require sequence.allows(a), sequence.allows(b), a.reads_like(b, measured)
   decreases end - start
   claim a.running_total(end) - a.running_total(start)
@@ -180,7 +183,7 @@ proof fn tied_boundaries_move_as_one(
     tied_boundaries_move_as_one(sequence, measured, a, b, start, end - 1)
   } else {
     prove every earlier in start..end {
-      if sequence.groups.are_together(earlier, end) {
+      if sequence.ledger.groups.are_together(earlier, end) {
         a.running_total(end) - a.running_total(start)
           == b.running_total(end) - b.running_total(start)
       }
@@ -192,7 +195,7 @@ proof fn tied_boundaries_move_as_one(
 }
 
 proof fn tied_entries_are_settled(sequence: Sequence, measured: [Range], range: Range) {
-  require ties_back(sequence.groups, measured, range.start, range.end)
+  require ties_back(sequence.ledger.groups, measured, range.start, range.end)
   claim every index in range.start..range.end {
     sequence.is_settled_by(Range { start: index, end: index + 1 }, measured)
   } by {

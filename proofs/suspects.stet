@@ -97,7 +97,7 @@ spec fn are_in_order(all: [Citation]) -> Bool {
 
 spec fn Sequence.is_listed_by(self, offered: [Offer], all: [Citation]) -> Bool {
   (every report in all { @would_have([], offered, report) })
-    and (every id, _ in @network.reports {
+    and (every id, _ in @ledger.network.reports {
       any report in all { report.origin == :held(id) }
     })
     and every place in 0..offered.size {
@@ -200,7 +200,7 @@ proof fn parts_make_the_whole(
 // Whether a map has just those of a loop's reports without which the rest agree with some others,
 // and the total that each range then has.
 spec fn are_corrections(
-  others: Sequence,
+  others: Ledger,
   steps: [CitedStep],
   corrections: Map<Origin, i128>,
 ) -> Bool {
@@ -224,7 +224,7 @@ proof fn corrections_give_suspects(
   offered: [Offer],
   all: [Citation],
   steps: [CitedStep],
-  others: Sequence,
+  others: Ledger,
   corrections: Map<Origin, i128>,
 ) {
   require sequence.is_listed_by(offered, all), is_faulty_loop(steps)
@@ -337,7 +337,7 @@ proof fn entries_follow_loop(entries: Entries, steps: [CitedStep], wrong: Int, c
 }
 
 proof fn wrong_step_fits_all(
-  others: Sequence,
+  others: Ledger,
   steps: [CitedStep],
   stretches: [Stretch],
   wrong: Int,
@@ -416,7 +416,7 @@ spec fn lifts_along(groups: Groups, steps: [CitedStep], wrong: Int, count: Int) 
 }
 
 proof fn fitting_step_may_be_wrong(
-  others: Sequence,
+  others: Ledger,
   steps: [CitedStep],
   stretches: [Stretch],
   wrong: Int,
@@ -462,7 +462,7 @@ spec fn has_corrected(corrections: Map<Origin, i128>, steps: [CitedStep], blamed
 }
 
 proof fn blamed_steps_are_right(
-  others: Sequence,
+  others: Ledger,
   steps: [CitedStep],
   stretches: [Stretch],
   blamed: [Int],

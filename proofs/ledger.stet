@@ -1,5 +1,5 @@
-// Why a Sequence's groups always match its reports.
-part of totals
+// Why a ledger's groups always match its reports.
+part of ledger
 
 // Each report's ends are in one group, and their levels differ by its total.
 spec fn levels_fit(network: Network, groups: Groups) -> Bool {
@@ -142,23 +142,23 @@ spec fn offset(groups: Groups, entries: Entries, boundary: Int) -> Int {
 }
 
 // The boundaries that have the same offset form a closed set, so that has all of a group or none.
-proof fn levels_are_forced(sequence: Sequence, entries: Entries, range: Range) {
-  spec groups = sequence.groups
+pub proof fn levels_are_forced(ledger: Ledger, entries: Entries, range: Range) {
+  spec groups = ledger.groups
 
-  require sequence.allows(entries), groups.are_together(range.start, range.end)
+  require ledger.allows(entries), groups.are_together(range.start, range.end)
 
   claim entries.total(range) == groups.level(range.end) - groups.level(range.start)
 
   spec alike = keys_of(groups.marks)
     .filter(boundary => offset(groups, entries, boundary) == offset(groups, entries, range.start))
-  prove sequence.network.is_closed(alike)
+  prove ledger.network.is_closed(alike)
 }
 
 // Raising all of a group's running totals by the same amount changes no total that's known.
-spec data Lift { group: Group, amount: Int }
+pub spec data Lift { group: Group, amount: Int }
 
 // A boundary's level, once some groups have been lifted.
-spec fn lifted(groups: Groups, lifts: [Lift], boundary: Int) -> Int {
+pub spec fn lifted(groups: Groups, lifts: [Lift], boundary: Int) -> Int {
   require Int.min_value() <= boundary <= Int.max_value()
 
   spec group = groups.group(boundary)
@@ -191,40 +191,64 @@ spec fn lifted_entries(groups: Groups, lifts: [Lift]) -> Entries {
 }
 
 // Returns entries that agree with every report, however far the groups are lifted.
-spec fn allowed_entries(sequence: Sequence, lifts: [Lift]) -> Entries {
-  claim sequence.allows(result)
+pub spec fn allowed_entries(ledger: Ledger, lifts: [Lift]) -> Entries {
+  claim ledger.allows(result)
 
-  lifted_entries(sequence.groups, lifts)
+  lifted_entries(ledger.groups, lifts)
 }
 
-proof fn any_total_fits(sequence: Sequence, range: Range, total: Int) {
-  spec groups = sequence.groups
+proof fn any_total_fits(ledger: Ledger, range: Range, total: Int) {
+  spec groups = ledger.groups
 
   require not groups.are_together(range.start, range.end)
 
-  claim any entries: Entries { sequence.allows(entries) and entries.total(range) == total }
+  claim any entries: Entries { ledger.allows(entries) and entries.total(range) == total }
 
   spec amount = total - groups.level(range.end) + groups.level(range.start)
-  spec entries = allowed_entries(sequence, [Lift { group: groups.group(range.end), amount }])
-  prove sequence.allows(entries) and entries.total(range) == total
+  spec entries = allowed_entries(ledger, [Lift { group: groups.group(range.end), amount }])
+  prove ledger.allows(entries) and entries.total(range) == total
 }
 
 // Within a group the levels give the only possible total, and between groups any total is possible.
-proof fn groups_decide_total(sequence: Sequence, range: Range) {
-  spec groups = sequence.groups
+pub proof fn groups_decide_total(ledger: Ledger, range: Range) {
+  spec groups = ledger.groups
   claim every entries: Entries {
-    if sequence.allows(entries) and groups.are_together(range.start, range.end) {
+    if ledger.allows(entries) and groups.are_together(range.start, range.end) {
       entries.total(range) == groups.level(range.end) - groups.level(range.start)
     }
   } by {
-    levels_are_forced(sequence, entries, range)
+    levels_are_forced(ledger, entries, range)
   }
 
   claim every total: Int {
     if not groups.are_together(range.start, range.end) {
-      any entries: Entries { sequence.allows(entries) and entries.total(range) == total }
+      any entries: Entries { ledger.allows(entries) and entries.total(range) == total }
     }
   } by {
-    any_total_fits(sequence, range, total)
+    any_total_fits(ledger, range, total)
   }
+}
+
+// Why the reports that are left after some withdrawals can all be added again.
+
+proof fn what_is_left_agrees(ledger: Ledger, left: Network) {
+  require every id, report in left.reports { ledger.report(id) == report }
+  claim any entries: Entries { network_allows(left, entries) }
+
+  prove network_allows(left, allowed_entries(ledger, []))
+}
+
+proof fn next_report_fits(network: Network, so_far: Ledger, report: Report) {
+  require any entries: Entries { network_allows(network, entries) }
+  require network.reports.get(report.id) == report
+  require every id, known in so_far.network.reports { network.reports.get(id) == known }
+  claim if so_far.total(report.range) is some(total) { total == report.total }
+
+  groups_decide_total(so_far, report.range)
+}
+
+pub proof fn Ledger.is_consistent(self) {
+  claim any entries: Entries { @allows(entries) }
+
+  prove @allows(allowed_entries(self, []))
 }
