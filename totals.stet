@@ -8,7 +8,8 @@ pub module
 must only panic explicitly
 must terminate
 
-part known, revision, saving, suggestions, suspects
+part known, revision, suggestions, suspects
+part saving/checksum, saving/errors, saving/layout, saving/load, saving/reader, saving/save
 part proofs/revision, proofs/saving, proofs/suggestions, proofs/suspects
 
 import crc
