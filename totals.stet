@@ -21,6 +21,7 @@ import ./labels { is_quoted, quote, quoted_is_one_line, unquote }
 import ./ledger { Ledger, Lift, allowed_entries, groups_decide_total, levels_are_forced, lifted }
 import ./limits { out_of_ids, worn_out }
 import ./report as reports { chain_text, is_chain }
+import ./saving/lines { LineBreak, Lines }
 
 pub type Range = reports.Range
 pub type BackwardRange = reports.BackwardRange

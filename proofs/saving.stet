@@ -25,6 +25,37 @@ proof fn number_ends_at(text: Str, number: Int, separator: Str) {
   utf8_match(text, separator, size)
 }
 
+// Whether a line looks like an end line, and has this checksum if it's written as `save` would.
+spec fn states_checksum(line: [u8], checksum: Int?) -> Bool {
+  is_end_line(line) and every end: End {
+    if line == end_line(end.count, end.checksum) { end.checksum == checksum }
+  }
+}
+
+// What's known of a reader that has taken this many of any lines.
+spec fn Reader.has_read(self, lines: [[u8]], count: Int) -> Bool {
+  0 <= count <= lines.size
+    and (if @layout is some(layout) {
+      count > 0 and lines[0] == layout.heading
+    } else {
+      count == 0
+    })
+    and (if @last_id is some(last_id) {
+      count == 2 + @reports.size + Int(@end is not none)
+        and has_rising_ids(Saved { last_id, reports: @reports })
+    } else {
+      count < 2 and @reports.is_empty() and @end is none
+    })
+    and if @end is some(end) { states_checksum(lines[count - 1], end.checksum) }
+}
+
+// What more is known if those lines are a saved sequence's.
+spec fn Reader.is_reading(self, saved: Saved, count: Int) -> Bool {
+  (@last_id else saved.last_id) == saved.last_id
+    and @reports.is_prefix_of(saved.reports)
+    and (@end is not none) == (count == saved.reports.size + 3)
+}
+
 proof fn lines_join_up(text: [u8]) {
   require has_whole_lines(text)
   decreases text.size

@@ -3,18 +3,15 @@ part of totals
 
 // An end line of one layout doesn't pass under the heading of the other, since a text that's partly
 // written over an older one can have both.
-fn has_right_checksum(lines: [Str]) -> Bool {
-  proved require lines.size >= 2
-  spec above = lines[..lines.size - 1].map(line => line.bytes)
-  claim every end: End {
-    if lines[lines.size - 1] == end_line(end.count, end.checksum) {
-      result == (end.checksum == checksum_due(above))
-    }
-  }
+fn has_right_checksum(lines: [Str], layout: Layout, stated: Int?) -> Bool {
+  spec written = lines.map(line => line.bytes)
+  proved require lines.size >= 2 and lines[0] == layout.heading
+  claim result == (stated == checksum_due(written[..written.size - 1]))
 
-  stated = read_end(lines[lines.size - 1])?.checksum
-  if lines[0] == unguarded_heading { return stated is none }
-  stated == Int(checksum_of(lines[..lines.size - 1]))
+  match layout {
+    :one => stated is none
+    :two => stated == Int(checksum_of(lines[..lines.size - 1]))
+  }
 }
 
 // The checksum is of the lines as `save` ends them, so that CR LF and a byte order mark don't

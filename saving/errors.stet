@@ -26,7 +26,7 @@ pub LoadProblem is Shown {
   fn text(self) -> Text {
     match self {
       :cut_short => "the text stops before its end line is complete"
-      :bad_heading => "expected the heading \"{heading}\""
+      :bad_heading => "expected the heading \"{Layout.two.heading}\""
       :bad_ids_given => `expected the number of ids given, as in "ids given: 3"`
       :bad_report => `expected a report, as in id 1: 0..7 = 70 "label", or the end line`
       :bad_label => "the label isn't in quotes, or has a bad escape or a stray quotation mark"

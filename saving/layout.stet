@@ -1,15 +1,19 @@
 // What saved text is made of. README.md describes it for a user.
 part of totals
 
-const heading = "sequence known by totals, layout 2"
+// Layout 1 is the same as layout 2, but has no checksum. It's still read, and no longer written.
+table Layout | heading: Str {
+  one        | "sequence known by totals, layout 1"
+  two        | "sequence known by totals, layout 2"
+}
 
-// Layout 1 is the same, but has no checksum. It's still read, and no longer written.
-const unguarded_heading = "sequence known by totals, layout 1"
-
-// What a text says, though its reports may not agree.
+// What a text says of a sequence, though its reports may not agree.
 data Saved { last_id: Int, reports: List<Report> }
 
 const first_report_line = 3
+
+// What an end line says.
+data End { count: Int, checksum: Int? }
 
 // The claims about saving and loading are written in terms of these definitions.
 
@@ -47,11 +51,11 @@ spec fn are_lines_of(lines: [[u8]], saved: Saved) -> Bool {
 }
 
 // Whether some lines are in the layout that has a checksum.
-pub spec fn is_guarded(lines: [[u8]]) -> Bool { lines.size > 0 and lines[0] == heading }
+pub spec fn is_guarded(lines: [[u8]]) -> Bool { lines.size > 0 and lines[0] == Layout.two.heading }
 
 // The checksum that belongs in the end line below some lines.
 spec fn checksum_due(above: [[u8]]) -> Int? {
-  if above.size > 0 and above[0] == unguarded_heading { return none }
+  if above.size > 0 and above[0] == Layout.one.heading { return none }
   Int(crc.crc32_of(0, joined(above)))
 }
 
@@ -61,7 +65,7 @@ spec fn joined(lines: [[u8]]) -> [u8] { lines.flat_map(line => line + "\n") }
 spec fn start_lines_of(lines: [[u8]], saved: Saved, count: Int) -> Bool {
   0 <= count <= saved.reports.size
     and lines.size >= count + 2
-    and (lines[0] == heading or lines[0] == unguarded_heading)
+    and (lines[0] == Layout.two.heading or lines[0] == Layout.one.heading)
     and lines[1] == ids_given_line(saved.last_id)
     and every at in 0..count { is_line_of(lines[at + 2], saved.reports[at]) }
 }

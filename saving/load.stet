@@ -15,32 +15,42 @@ pub fn Sequence.load(text: Str) -> Sequence fails LoadError {
   claim if succeeds { has_end_line(text) }
   claim if is_unlike_its_checksum(text) { fails }
 
-  lines = lines_of(text)
-  saved = read_lines(lines) catch LoadError(error) { fail allowing_for_cut(text, error) }
+  lines = Lines(text)
+  Contents { layout, saved, checksum } = read_contents(lines)
   sequence = restore(saved)
-  if not has_right_checksum(lines) { fail LoadError { line: lines.size, problem: :changed } }
+  if not has_right_checksum(lines.all, layout, checksum) {
+    fail LoadError { line: lines.all.size, problem: :changed }
+  }
+
   sequence
 }
 
-fn restore(saved: Saved) -> Sequence fails LoadError {
+fn restore(take saved: Saved) -> Sequence fails LoadError {
+  spec listed = old saved
   proved require has_rising_ids(saved)
   claim if any entries: Entries {
-    every report in saved.reports { entries.agree_with(report) }
+    every report in listed.reports { entries.agree_with(report) }
   } {
     succeeds
   }
 
-  claim if succeeds { result.is_listed_in(saved) }
+  claim if succeeds { result.is_listed_in(listed) }
 
+  Saved { last_id, reports } = take saved
   var ledger = Ledger()
-  for at, report in saved.reports {
-    invariant every done in saved.reports[..at] { ledger.report(done.id) == done }
-    invariant every _, held in ledger.network.reports { saved.reports[..at].has(held) }
+  for at, report in take reports {
+    invariant every done in listed.reports[..at] { ledger.report(done.id) == done }
+    invariant every _, held in ledger.network.reports { listed.reports[..at].has(held) }
+    invariant every entries: Entries {
+      if every done in listed.reports { entries.agree_with(done) } { ledger.allows(entries) }
+    }
 
+    prove report == listed.reports[at]
+      and listed.reports[..at + 1] == listed.reports[..at] + [report]
     ledger.add(report) catch conflict {
       fail LoadError { line: first_report_line + at, problem: :conflict(conflict) }
     }
   }
 
-  Sequence { ledger, last_id: saved.last_id }
+  Sequence { ledger, last_id }
 }

@@ -1,81 +1,95 @@
 // Reads what a saved text says, or finds the first line that isn't in the layout.
 part of totals
 
-// A carriage return at the very end is what's left of a CR LF, and isn't a part of the last line.
-fn lines_of(text: Str) -> List<Str> {
-  var lines = text.lines()
-  if text.ends_with("\r") and lines.pop() is some(last) { lines.push(last.trim_suffix("\r")) }
-  lines
-}
+// What a whole text says. Its checksum may be wrong, and its reports may not agree.
+data Contents { layout: Layout, saved: Saved, checksum: Int? }
 
-// Whatever follows the last line break may be just the start of a good line.
-fn allowing_for_cut(text: Str, error: LoadError) -> LoadError {
-  last_line = text.count("\n") + 1
-  (_, after_last_break) = text.cut_last('\n')
-  unfinished = after_last_break else text.trim_prefix("\u{feff}")
-  is_cut = error.line >= last_line and match error.problem {
-    :bad_heading => heading.starts_with(unfinished) or unguarded_heading.starts_with(unfinished)
-    // Outside a label, only a whole end line has a closing parenthesis.
-    :bad_ids_given | :bad_report => not unfinished.has(')')
-    :cut_short | :bad_label => true
-    else => false
-  }
-
-  if is_cut { LoadError { line: last_line, problem: :cut_short } } else { error }
-}
-
-fn read_lines(lines: [Str]) -> Saved fails LoadError {
-  spec written = lines.map(line => line.bytes)
+fn read_contents(lines: Lines) -> Contents fails LoadError {
+  spec written = lines.all.map(line => line.bytes)
   claim if succeeds {
-    has_rising_ids(result) and lines.size >= 3 and is_end_line(lines[lines.size - 1])
+    has_rising_ids(result.saved)
+      and written.size >= 3
+      and written[0] == result.layout.heading
+      and states_checksum(written[written.size - 1], result.checksum)
   }
 
   claim every saved: Saved {
-    if has_rising_ids(saved) and are_lines_of(written, saved) { succeeds and result == saved }
+    if has_rising_ids(saved) and are_lines_of(written, saved) {
+      succeeds
+        and result.saved == saved
+        and result.checksum == checksum_due(written[..written.size - 1])
+    }
   }
 
-  first = line_at(lines, 1)
-  if first != heading and first != unguarded_heading {
-    fail LoadError { line: 1, problem: :bad_heading }
-  }
-
-  last_id = read_ids_given(line_at(lines, 2))
-    else fail LoadError { line: 2, problem: :bad_ids_given }
-
-  var reports = List<Report>()
-  for line in first_report_line..lines.size + 1 {
-    invariant reports.size == line - first_report_line
-      and has_rising_ids(Saved { last_id, reports })
+  var reader = Reader {}
+  for at, line in lines.all {
+    invariant reader.has_read(written, at)
     invariant every saved: Saved {
-      if has_rising_ids(saved) and are_lines_of(written, saved) {
-        last_id == saved.last_id and reports.is_prefix_of(saved.reports) and line <= lines.size
-      }
+      if has_rising_ids(saved) and are_lines_of(written, saved) { reader.is_reading(saved, at) }
     }
 
-    if read_end(lines[line - 1]) is some(End { count, .. }) {
-      if count != reports.size {
-        fail LoadError { line, problem: :wrong_count(count, reports.size) }
-      }
-
-      if line < lines.size { fail LoadError { line: line + 1, problem: :text_after_end } }
-      return Saved { last_id, reports }
+    reader.read(line) catch problem {
+      if may_be_cut(line, lines.break_after(at), problem) { break }
+      fail LoadError { line: at + 1, problem }
     }
-
-    report = read_report(lines[line - 1]) catch problem { fail LoadError { line, problem } }
-    id = report.id
-    if id.number <= (reports.last()?.id.number else 0) {
-      fail LoadError { line, problem: :id_out_of_order(id) }
-    }
-
-    if id.number > last_id { fail LoadError { line, problem: :id_not_given(id) } }
-    reports.push(report)
   }
 
-  fail LoadError { line: lines.size + 1, problem: :cut_short }
+  // A text is cut short if it runs out before its end line has been read.
+  reader.finish() else fail LoadError { line: lines.stopping_line(), problem: :cut_short }
 }
 
-fn line_at(lines: [Str], line: Size) -> Str fails LoadError {
-  lines.get(line - 1) else fail LoadError { line, problem: :cut_short }
+// Whether a line that couldn't be read may be just the start of a good one.
+fn may_be_cut(line: Str, line_break: LineBreak, problem: LoadProblem) -> Bool {
+  line_break is not :whole and match problem {
+    :bad_heading =>
+      line_break is :missing and Layout.all.any(layout => layout.heading.starts_with(line))
+    // Outside a label, only a whole end line has a closing parenthesis.
+    :bad_ids_given | :bad_report => not line.has(')')
+    :bad_label => true
+    else => false
+  }
+}
+
+// What the lines so far have said, in the order that they say it.
+type Reader {
+  layout: Layout? = none,
+  last_id: Int? = none,
+  reports: List<Report> = [],
+  end: End? = none,
+}
+
+fn Reader.read(edit self, line: Str) fails LoadProblem {
+  if @layout is none {
+    @layout = Layout.all.first_where(layout => layout.heading == line) else fail :bad_heading
+    return
+  }
+
+  last_id = @last_id else {
+    @last_id = read_ids_given(line) else fail :bad_ids_given
+    return
+  }
+
+  if @end is not none { fail :text_after_end }
+  if read_end(line) is some(end) {
+    if end.count != @reports.size { fail :wrong_count(end.count, @reports.size) }
+    @end = end
+    return
+  }
+
+  report = read_report(line)
+  if report.id.number <= (@reports.last()?.id.number else 0) { fail :id_out_of_order(report.id) }
+  if report.id.number > last_id { fail :id_not_given(report.id) }
+  @reports.push(report)
+}
+
+// Returns none if the end line hasn't been read.
+fn Reader.finish(take self) -> Contents? {
+  checksum = (try @end).checksum
+  Contents {
+    layout: try @layout,
+    saved: Saved { last_id: try @last_id, reports: @reports },
+    checksum,
+  }
 }
 
 fn read_ids_given(line: Str) -> Int? {
@@ -87,9 +101,6 @@ fn read_ids_given(line: Str) -> Int? {
   count = try (try line.strip_prefix("ids given: ")).to_int()
   if count >= 0 { count } else { none }
 }
-
-// What an end line says.
-data End { count: Int, checksum: Int? }
 
 fn read_end(line: Str) -> End? {
   claim if result is not none { is_end_line(line) }

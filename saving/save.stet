@@ -14,7 +14,7 @@ fn write_saved(saved: Saved) -> Text {
   claim is_guarded(result.bytes.line_list())
 
   var text = ""
-  add_line(edit text, heading)
+  add_line(edit text, Layout.two.heading)
 
   // The last id may have been withdrawn, and still mustn't be given again.
   proof number_is_plain(saved.last_id)
