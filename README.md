@@ -1,7 +1,18 @@
 # totals
-A sequence of unknown whole numbers that's known only by reports of its totals over ranges, such as meter readings and overlapping bills. It works out which other totals and single values follow, shows the reports that imply them, refuses a report that contradicts the rest, finds which one may be the mistake, and suggests what to measure next.
+This Stet package keeps track of a sequence of whole numbers that you know only by their totals over ranges. Meter readings and overlapping bills, for instance, give the use for a stretch of days without the daily figures.
 
-Add it to a Stet project with `stet add PATH/TO/THIS/FOLDER local/totals`.
+You add each total as a *report*, with a label for its source. The package works out which other totals and single values follow, and shows the *chain* of reports that implies each one. It refuses a report that contradicts the rest, finds which one may be the mistake, and suggests what to measure next.
+
+## Getting started
+Make a project and add the package to it. In a project that you already have, only the last command is needed.
+
+```sh
+stet new meter tool empty
+cd meter
+stet add PATH/TO/THIS/FOLDER local/totals
+```
+
+Put this program in src/main.stet. It adds two overlapping reports, and asks what to measure to learn the total of both weeks. That measurement is misread, so the bill is refused until the note has been withdrawn.
 
 ```stet
 import local/totals { Conflict, Range, Sequence }
@@ -20,6 +31,7 @@ fn main() {
   if days.explain(Range(5, 7)) is some(answer) { Console.print("{answer}") }
 }
 ```
+`stet run src/main.stet` then prints this:
 ```text
 measure 5..7
 bill reports 0..14 = 140, but it's already known that 0..14 = 113
@@ -31,7 +43,30 @@ bill reports 0..14 = 140, but it's already known that 0..14 = 113
   - 0..14 = 140 (bill)
   + 0..7 = 70 (first week)
 ```
-demo/main.stet is a longer example.
+The other examples on this page run in the same way. demo/main.stet is a longer one, which `stet run demo/main.stet` runs from this folder.
+
+## Calls
+`Sequence()` makes a sequence with no reports, and the calls below are its methods.
+
+`Range(start, end)` includes `start` and leaves out `end`, so `Range(0, 7)` is seven entries. It fails with `BackwardRange` if `end < start`. Entries may have any sign. You report a total as an Int, and get one back as an i128, so a sum of large reports is still exact.
+
+| Call | What it does |
+|-|-|
+| `add(range, total, source)` | Records a report and returns its id. If it contradicts the others, it fails with a `Conflict`, whose `implied` is the explanation of the other total. |
+| `withdraw(id)` | Removes a report and returns it, or returns none if it isn't held. |
+| `suspects(offered)` | Takes a list of `Offer { range, total, source }`, and changes nothing. Returns `:all_agree`, `:no_single_mistake` or `:suspects(list)`. A suspect is a `report` without which all the others agree, with the total that it `should_read`. Held ones come first, in the order they were added, and then offered ones in yours. |
+| `revise(withdrawn, added)` | Withdraws a list of ids, then adds a list of offers in order, and returns their ids. It fails with `NotHeld` for the first `id` that isn't held. Otherwise it fails with a `RevisionConflict` for the first offer that's `refused`, which has its `place`, the `implied_total` and the `steps` of a shortest chain. A failure changes nothing. |
+| `explain(range)` | Returns the `total` and the `steps` that imply it, or none if it's unknown. Each step has a `report` and a `sign`, and no fewer reports would do. |
+| `total(range)`, `value(index)` | Return just the number, or none if it's unknown. |
+| `known_totals()` | Lists the known ranges that can't be cut into two known ones. Every other known range is made of these. |
+| `known_values()` | Lists the entries that are known. |
+| `suggest_for_total(range)` | Returns the shortest single measurement that would settle the range's total, or none if that's known. It may lie outside the range. |
+| `suggest_for_values(range, limit)` | Lists as few single entries to measure as would settle every entry in the range, up to the limit. That's a size, from 0 to 2^56. |
+| `report(id)`, `reports()` | Return one report, or all of them in the order they were added. |
+| `save()` | Returns the sequence as text, and changes nothing. |
+| `Sequence.load(text)` | Makes a sequence from saved text, or fails with a `LoadError`. Where two chains are equally short, it may show another than the saved sequence did. |
+
+The report in a suspect, or in a step of a `RevisionConflict`, is a `Citation { origin, range, total, source }`. Its origin is `:held(id)` or `:offered(place)`. A place is an index of your list, so place 0 prints as "1st offered".
 
 ## Finding and correcting a mistake
 A conflict's chain may be long, and have reports in it that others confirm. Offer the refused reports to `suspects`, which leaves only those that could be the one mistake. Each further report may narrow them down. Then correct the mistake with `revise`, which happens whole or not at all.
@@ -82,7 +117,7 @@ added ids [4, 5, 6]
 ```
 
 ## Saving and loading
-`save` turns a sequence into text, for your program to store, and `Sequence.load` makes a sequence from that text. Each report keeps its id, and a withdrawn one's id still isn't given again.
+`save` turns a sequence into text, for your program to store, and `Sequence.load` makes a sequence from that text. Neither touches a file. Each report keeps its id, and a withdrawn one's id still isn't given again.
 
 ```stet
 import local/totals { LoadError, Range, Sequence }
@@ -112,7 +147,9 @@ end (2 held, checksum 1072282771)
 the next id is 4
 line 3: the text stops before its end line is complete
 ```
-The saved text is the first five of those lines. Its layout is:
+
+### The layout of saved text
+The saved text is the first five of those lines. It has these parts, in this order:
 1. The heading, exactly as above.
 2. `ids given: N`, which counts withdrawn reports too. The next id is N + 1.
 3. `id ID: START..END = TOTAL "LABEL"` for each held report, in the order they were added. So the ids rise, and lie between 1 and N.
@@ -124,8 +161,9 @@ Each line ends with a line feed. `load` also takes CR LF, a byte order mark at t
 
 **The checksum's limit.** It always notices one wrong digit, and misses other accidental damage about once in four billion times. It doesn't notice forgery, since anyone can work out a new checksum. Nor does it notice that the whole text is an older one, which gives any later ids again.
 
-**Layout 1** is what earlier versions saved. Its heading ends in `layout 1`, and its end line is just `end (COUNT held)`. It still loads, but unguarded, so a changed digit isn't noticed if the reports still agree. Save it again to guard it.
+**Layout 1** is what earlier versions saved. Its heading ends in `layout 1`, and its end line is just `end (COUNT held)`. It still loads, but it has no checksum, so a changed digit isn't noticed if the reports still agree. Save it again to give it one.
 
+### When loading fails
 A `LoadError` has the `line`, counting from 1, and the `problem`. It names the first line that isn't in the layout, otherwise the first report that contradicts those above it, and otherwise a wrong checksum.
 
 | Problem | What's wrong |
@@ -138,27 +176,6 @@ A `LoadError` has the `line`, counting from 1, and the `problem`. It names the f
 | `:text_after_end` | Something follows the end line. |
 | `:conflict(conflict)` | `add` would refuse the report, with this `Conflict`. |
 | `:changed` | The checksum is wrong or missing, or is under layout 1's heading. That's noticed on the end line, wherever the change is. |
-
-## Calls
-`Range(start, end)` includes `start` and leaves out `end`, so `Range(0, 7)` is seven entries. It fails with `BackwardRange` if `end < start`. Entries may have any sign. You report a total as an Int, and get one back as an i128, so a sum of large reports is still exact.
-
-| Call | What it does |
-|-|-|
-| `add(range, total, source)` | Records a report and returns its id. If it contradicts the others, it fails with a `Conflict`, whose `implied` is the explanation of the other total. |
-| `withdraw(id)` | Removes a report and returns it, or returns none if it isn't held. |
-| `suspects(offered)` | Takes a list of `Offer { range, total, source }`, and changes nothing. Returns `:all_agree`, `:no_single_mistake` or `:suspects(list)`. A suspect is a `report` without which all the others agree, with the total that it `should_read`. Held ones come first, in the order they were added, and then offered ones in yours. |
-| `revise(withdrawn, added)` | Withdraws a list of ids, then adds a list of offers in order, and returns their ids. It fails with `NotHeld` for the first `id` that isn't held. Otherwise it fails with a `RevisionConflict` for the first offer that's `refused`, which has its `place`, the `implied_total` and the `steps` of a shortest chain. A failure changes nothing. |
-| `explain(range)` | Returns the `total` and the `steps` that imply it, or none if it's unknown. Each step has a `report` and a `sign`, and no fewer reports would do. |
-| `total(range)`, `value(index)` | Return just the number, or none if it's unknown. |
-| `known_totals()` | Lists the known ranges that can't be cut into two known ones. Every other known range is made of these. |
-| `known_values()` | Lists the entries that are known. |
-| `suggest_for_total(range)` | Returns the shortest single measurement that would settle the range's total, or none if that's known. It may lie outside the range. |
-| `suggest_for_values(range, limit)` | Lists as few single entries to measure as would settle every entry in the range, up to the limit. That's a size, from 0 to 2^56. |
-| `report(id)`, `reports()` | Return one report, or all of them in the order they were added. |
-| `save()` | Returns the sequence as text, and changes nothing. |
-| `Sequence.load(text)` | Makes a sequence from saved text, or fails with a `LoadError`. Where two chains are equally short, it may show another than the saved sequence did. |
-
-The report in a suspect, or in a step of a `RevisionConflict`, is a `Citation { origin, range, total, source }`. Its origin is `:held(id)` or `:offered(place)`. A place is an index of your list, so place 0 prints as "1st offered".
 
 ## Speed
 Memory depends on the number of reports, and not on how wide their ranges are. Withdrawals needn't give it back, though saving and loading does. `total` and `value` take constant time. `explain`, `withdraw` and a refusal search the reports around their range, which at worst is all of them. An `add` that joins two sets of linked reports visits all of the smaller set. `suggest_for_total` and the three lists of what's held or known look at every report's boundaries.
@@ -181,7 +198,7 @@ Asking for a suggestion for every entry, one call at a time, may take quadratic 
 With 35,040 reports, `save` took up to 0.04 s and `load` 0.06 s, checksum included. With a million, they took up to 1.3 s and 3.5 s. test/saving.stet prints such times.
 
 ## What's proved
-These hold for any ranges, and after any amount of adding, withdrawing, revising, saving and loading. Reports *agree* if some choice of whole numbers for the entries, of any sign, fits them all.
+Stet's prover checks the statements in this section for every input, within the limits that the next section gives. They hold for any ranges, and after any amount of adding, withdrawing, revising, saving and loading. Reports *agree* if some choice of whole numbers for the entries, of any sign, fits them all.
 
 **Totals**
 - A total or a value that's given is the only one that the reports allow.
@@ -240,7 +257,7 @@ proved.stet has the laws that take several calls, such as measuring what's sugge
 - A loaded sequence only knows the ids that had been given when its text was saved, and gives any later ones again. So save before you rely on a new id.
 - A lost end and one replaced byte are the only damage that's proved to be noticed. The odds for the rest are those of any 32-bit checksum on random damage.
 - Your own code panics if it passes a limit below 0 or above 2^56, or writes a backward range as `Range { start, end }`. For a range from input, call `Range(start, end)`, which fails instead.
-- `stet add` reports two calls of `panic`, for wearing out and for running out of ids, and one unproved guard. The guard is on a search's count of links, and the claims prove that it never fails.
+- `stet add` reports two calls of `panic`, for wearing out and for running out of ids, and one "unproved guard", which is Stet's term for a check that's left in at run time. It checks that a search's count of links doesn't overflow, and the claims prove that it never fails.
 - A project that imports the package proves its claims about panics again when it's first released, which takes some 30 s. `stet prove deps` proves all the claims there, and slow/prove-deps.sh tries that.
 
 ## What's only tested
@@ -258,3 +275,15 @@ Random histories are compared with Gaussian elimination. Each uses eight boundar
 - Any start of a text that loads is called cut short, unless it has lost no more than its final line break. A text with a whole end line isn't.
 
 The times and the memory under Speed were measured, and no test holds the code to them. But test/corrections.stet and test/saving.stet fail if one of their calls takes over 5 s in a development build.
+
+## Working on the package
+`stet prove --thorough` checks the proofs, and `stet test --thorough --scripts` runs all the tests.
+
+| Where | What's there |
+|-|-|
+| totals.stet | It has `Sequence`, its basic calls and their claims. Start here. |
+| known.stet, suggestions.stet, revision.stet, suspects.stet, saving/ | Each has one feature, with its claims. |
+| ledger.stet | It holds the reports, and `Ledger.add` is the one way that a report gets in. It finds chains with network.stet, and totals with groups.stet. |
+| proofs/ | It has the steps of the longer proofs, under the name of the code that they're about. |
+| tests/ | It has the tests of the public calls, by subject. A single module's tests lie beside it. |
+| test/ | It has the scripts that run large inputs, and this page's examples. |

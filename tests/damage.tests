@@ -64,7 +64,7 @@ test "a lost character or a wrong digit anywhere fails to load, or does no harm"
   }
 }
 
-test "a text in layout 1 still loads, unguarded" {
+test "a text in layout 1 still loads, with no checksum to show a change" {
   expect is_the_same(Sequence.load(three_in_layout_1), the_three())
   expect Sequence.load(three_in_layout_1.replace("= 70", "= 7")).total(Range(0, 14)) == 50
 }
