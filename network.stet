@@ -133,6 +133,8 @@ pub fn Network.route(self, from: Int, to: Int) -> Route {
     invariant are_apart(forward.reached, backward.reached)
     invariant forward.rounds <= forward.finished_count()
       and backward.rounds <= backward.finished_count()
+
+    // This is why the first chain that's found is a shortest one.
     invariant @is_breadth_first(forward) and @is_breadth_first(backward)
 
     proof @finished_search_is_closed(forward)
@@ -212,6 +214,8 @@ fn Network.advance(self, edit search: Search, other_half: Reached) -> Int? {
         and search.reached.size == before.reached.size + next_frontier.size
       invariant @is_trail(search.reached, search.origin)
         and @is_joined(search.reached, search.origin)
+
+      // So each neighbor's trail leads back to a boundary that's been reached.
       invariant every next in search.frontier { search.reached.has(next) }
 
       invariant every seen, _ in search.reached {

@@ -39,7 +39,7 @@ proof fn one_more_is_read(label: Text, done: [Int], rest: [Char]) {
 
   spec left = utf8_chars(label)[done.size..]
   prove escaped_all(left) == escaped(left[0]) + escaped_all(left[1..])
-  codes_are_chars(label)
+  codes_are_chars(label)  // So the next code point is a Char.
 }
 
 proof fn codes_are_chars(text: [u8]) {

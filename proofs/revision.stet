@@ -37,16 +37,6 @@ proof fn revised_allows(
   claim every entries: Entries {
     after.allows(entries) == before.would_allow(withdrawn, added, entries)
   }
-
-  prove every place, offer in added {
-    after.report(ReportId { number: base + 1 + place }) is some(report)
-      and report.range == offer.range
-      and report.total == offer.total
-  }
-
-  prove every id, report in before.ledger.network.reports {
-    withdrawn.has(id) or after.report(id) == report
-  }
 }
 
 // Gives an offered report the id that it has in the draft.

@@ -120,7 +120,6 @@ pub proof fn Sequence.checksum_shows_change(self, text: [u8], at: Int, byte: u8)
   spec (above, last) = (joined(lines[..lines.size - 1]), lines[lines.size - 1])
   spec end = End { count: lines.size - 3, checksum: Int(crc.crc32_of(0, above)) }
   prove last == end_line(end.count, end.checksum)
-  number_is_plain(end.count)
 
   // The text is its lines joined up, so the changed byte is among those that the checksum covers.
   lines_join_up(text)
